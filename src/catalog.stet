@@ -1,11 +1,7 @@
 // The invented makers and their models, and the secret of which parts they share.
 import random { Rng }
+import ./calendar { final_year, founding_year }
 import ./parts { Kind, kind_count }
-
-// The town's history is simulated from `founding_year`, and the player's lease covers the rest.
-pub const founding_year = 1969
-pub const opening_year = 1985
-pub const final_year = 1999
 
 pub table Maker | title: Str | model_names: Str {
   halden        | "Halden"   | "Wren Lark Heron Finch Osprey Plover Swift Raven Egret Tern Snipe Robin"
@@ -29,6 +25,7 @@ pub type Model {
   pub readonly first_year: Int,
   pub readonly last_year: Int,
   pub readonly appeal: Int,  // Its weight among the models on sale, when someone buys a new car.
+  pub readonly weak_spot: Kind,  // The part that breaks most often.
   designs: [ModelId; kind_count],  // For each kind, the model that the part was first drawn for.
 }
 
@@ -104,6 +101,7 @@ fn plan_range(maker: Maker, edit rng: Rng) -> List<Model> {
       last_year = first_year + rng.between(6, 8)
       name = names[models.size]
       appeal = rng.between(1, 4).pow(2)
+      weak_spot = Kind.all[rng.below(kind_count)]
       models.push(Model {
         name,
         maker,
@@ -111,6 +109,7 @@ fn plan_range(maker: Maker, edit rng: Rng) -> List<Model> {
         first_year,
         last_year,
         appeal,
+        weak_spot,
         designs: [0; kind_count],
       })
 

@@ -1,0 +1,181 @@
+// The town's cars, which are bought new, age, break down and end as wrecks.
+import random { Rng }
+import ./calendar { founding_week, year_of }
+import ./catalog { Catalog, ModelId }
+import ./parts { Kind, kind_count }
+
+// An owner's request for a part. They offer `percent` of its usual price, until `last_week` ends.
+pub data Request { number: Int, kind: Kind, percent: Int, last_week: Int }
+
+// A request is kept in its car, so it can't outlast the car or come from nowhere.
+pub data Car { owner: Text, model: ModelId, year: Int, request: Request? = none }
+
+pub data Call { car: Car, request: Request }
+
+pub table Fate | title: Str {
+  front_crash  | "front crash"
+  side_crash   | "side crash"
+  rear_crash   | "rear crash"
+  worn_out     | "worn out"
+}
+
+// A car that has left the road, and the parts of it that are still good.
+pub data Casualty { owner: Text, model: ModelId, year: Int, fate: Fate, good_parts: List<Kind> }
+
+pub type Town { pub readonly cars: List<Car> = [], requests_made: Int = 0 }
+
+const new_cars_per_week = 4
+const crashes_per_thousand = 6
+
+// Dealers mend a car while it's under warranty, and few owners spend money on a very old one.
+table breakdowns_per_thousand(age: Int) -> Int {
+  0..=3  => 0
+  4..=6  => 8
+  7..=8  => 22
+  9..=12 => 50
+  else   => 25
+}
+
+table wear_outs_per_thousand(age: Int) -> Int {
+  0..=10  => 0
+  11..=12 => 20
+  13..=14 => 110
+  else    => 250
+}
+
+// The chance in a hundred that a part is ruined.
+table ruin_percent(fate: Fate, kind: Kind) -> Int {
+  :front_crash | :nose or :radiator or :headlamp => 90
+  :front_crash | :engine                         => 30
+  :side_crash  | :door or :mirror                => 90
+  :worn_out    | :engine or :gearbox             => 55
+  :worn_out    | _                               => 35
+  _            | _                               => 5
+}
+
+// Returns the town as it stands on the eve of week 1.
+pub fn Town.settle(catalog: Catalog, edit rng: Rng) -> Town {
+  var town = Town {}
+  for week in founding_week..1 { _ = town.live_through(week, catalog, edit rng) }
+  for edit car in town.cars { car.request = none }
+  town.requests_made = 0
+  town
+}
+
+// Returns the open requests, oldest first.
+pub fn Town.calls(self) -> List<Call> {
+  claim every call in result { @cars.has(call.car) and call.car.request == call.request }
+
+  var calls = List<Call>()
+  for car in @cars {
+    if car.request is some(request) { calls.push(Call { car, request }) }
+  }
+
+  calls.sorted_by(call => call.request.number)
+}
+
+pub fn Town.call(self, number: Int) -> Call? {
+  claim if result is some(call) {
+    @cars.has(call.car) and call.car.request == call.request and call.request.number == number
+  }
+
+  claim (result is none) == @cars.all(car => car.request?.number != number)
+
+  car = try @cars.first_where(car => car.request?.number == number)
+  Call { car, request: try car.request }
+}
+
+pub fn Town.close_call(edit self, number: Int) {
+  claim @call(number) is none
+
+  for edit car in @cars {
+    if car.request?.number == number { car.request = none }
+  }
+}
+
+// Brings the town up to this week, and returns the cars that it lost.
+pub fn Town.live_through(edit self, week: Int, catalog: Catalog, edit rng: Rng) -> List<Casualty> {
+  year = year_of(week)
+  var casualties = List<Casualty>(), survivors = List<Car>()
+  for car in @cars {
+    if draw_fate(car, week, edit rng) is some(fate) {
+      casualties.push(write_off(car, fate, edit rng))
+      continue
+    }
+
+    var request = car.request
+    if request is some(open) {
+      if open.last_week < week { request = none }
+    } else if rng.below(1000) < breakdowns_per_thousand(year - car.year) {
+      @requests_made += 1
+      request = draw_request(@requests_made, catalog.models[car.model].weak_spot, week, edit rng)
+    }
+
+    survivors.push(Car { ..car, request })
+  }
+
+  for _ in 0..new_cars_per_week { survivors.push(buy_new(catalog, year, edit rng)) }
+  @cars = survivors
+  casualties
+}
+
+// A car that's waiting for a part can't crash, but an old one may be scrapped if none comes.
+fn draw_fate(car: Car, week: Int, edit rng: Rng) -> Fate? {
+  wear = wear_outs_per_thousand(year_of(week) - car.year)
+  if car.request is some(request) {
+    return if request.last_week < week and wear > 0 and rng.below(3) == 0 {
+      :worn_out
+    } else {
+      none
+    }
+  }
+
+  if rng.below(1000) < crashes_per_thousand {
+    return rng.choice([Fate.front_crash, :side_crash, :rear_crash])
+  }
+
+  if rng.below(1000) < wear { :worn_out } else { none }
+}
+
+fn write_off(car: Car, fate: Fate, edit rng: Rng) -> Casualty {
+  // The part that its owner was asking for is never among the good ones.
+  claim if car.request is some(request) { not result.good_parts.has(request.kind) }
+
+  var good_parts = List<Kind>()
+  for kind in Kind.all {
+    if car.request?.kind != kind and rng.below(100) >= ruin_percent(fate, kind) {
+      good_parts.push(kind)
+    }
+  }
+
+  Casualty { owner: car.owner, model: car.model, year: car.year, fate, good_parts }
+}
+
+fn draw_request(number: Int, weak_spot: Kind, week: Int, edit rng: Rng) -> Request {
+  kind = if rng.below(100) < 30 { weak_spot } else { Kind.all[rng.below(kind_count)] }
+
+  // Someone who's in a hurry pays more.
+  if rng.below(5) == 0 {
+    Request { number, kind, percent: rng.between(130, 180), last_week: week }
+  } else {
+    Request { number, kind, percent: rng.between(80, 125), last_week: week + rng.between(1, 2) }
+  }
+}
+
+const first_names = [
+  "Ada", "Bert", "Cleo", "Dev", "Edna", "Finn", "Gus", "Hana", "Ivo", "June", "Kofi", "Lois",
+  "Milo", "Nell", "Omar", "Pia", "Ray", "Sue", "Tom", "Uma", "Vic", "Walt", "Yuki", "Zeke",
+]
+
+const last_names = [
+  "Abbot", "Bassi", "Cole", "Diaz", "Eng", "Frost", "Gill", "Haas", "Ito", "Judd", "Kemp", "Lund",
+  "Moss", "Novak", "Okoro", "Pike", "Quinn", "Roth", "Shah", "Tran", "Voss", "Webb", "Yoon", "Zale",
+]
+
+fn buy_new(catalog: Catalog, year: Int, edit rng: Rng) -> Car {
+  weights =
+    catalog.models.map(model => if model.is_on_sale(year) { F64(model.appeal) } else { 0.0 })
+  model = rng.weighted(weights) else panic("some model is on sale in every year")
+  owner = "{first_names[rng.below(first_names.size)]} {last_names[rng.below(last_names.size)]}"
+  Car { owner, model, year }
+}
