@@ -1,0 +1,200 @@
+// The stacks of hulls, the shelf, and what has become of every part that came through the gate.
+import ./catalog { ModelId }
+import ./parts { Kind, kind_count }
+import ./town { Fate }
+
+pub table Stack | letter: Str {
+  a             | "A"
+  b             | "B"
+  c             | "C"
+  d             | "D"
+}
+
+const stack_count = 4
+pub const stack_height = 3
+pub const shelf_size = 10
+
+pub type Slot = Int where 1 <= it <= shelf_size
+
+// Where the player points. Level 1 is on the ground, and a stack alone means its top hull.
+pub type Place = top(Stack) | level(Stack, Int) | shelf(Slot)
+
+pub Place is Shown {
+  fn text(self) -> Text {
+    match self {
+      :top(stack) => stack.letter
+      :level(stack, level) => "{stack.letter}{level}"
+      :shelf(slot) => "S{slot}"
+    }
+  }
+}
+
+// Each part has just one of these. A component is inside its assembly while both have the same one.
+pub type Spot = ruined | on_hull | shelved(Slot) | sold | scrapped
+
+pub fn Spot.is_in_stock(self) -> Bool { self is :on_hull | :shelved(_) }
+
+// A wreck's place in the yard's records, which keep it even after it's crushed.
+pub type WreckId = Size
+
+pub data Wreck {
+  model: ModelId,
+  year: Int,
+  fate: Fate,
+  shell_kilos: Int,
+  bought_week: Int,
+  paid: Int,
+  spots: [Spot; kind_count],
+}
+
+pub fn Wreck.spot(self, kind: Kind) -> Spot { @spots[Int(kind)] }
+
+pub fn Wreck.parts_at(self, spot: Spot) -> List<Kind> {
+  Kind.all.filter(kind => @spot(kind) == spot)
+}
+
+// Moves a part, and the components that are still on it.
+fn Wreck.relocate(edit self, kind: Kind, to: Spot) {
+  spec was = old self
+  claim every each_kind: Kind {
+    @spot(each_kind)
+      == if kind.includes(each_kind) and was.spot(each_kind) == was.spot(kind) {
+        to
+      } else {
+        was.spot(each_kind)
+      }
+  }
+
+  from = @spot(kind)
+  for inner in Kind.all {
+    if kind.includes(inner) and @spot(inner) == from { @spots[Int(inner)] = to }
+  }
+}
+
+// A part that can be got at. `parts` lists it, and any components that are still on it.
+pub data Piece { wreck: WreckId, kind: Kind, spot: Spot, parts: List<Kind> }
+
+pub type Refusal =
+  | nothing_at(Place)
+  | buried(Stack, Int)
+  | no_such_part(Kind, Place)
+  | stack_full(Stack)
+  | same_stack
+  | shelf_full
+  | already_shelved(Kind)
+
+pub type Yard {
+  pub readonly wrecks: List<Wreck> = [],
+  stacks: [List<WreckId>; stack_count] = [[], [], [], []],
+}
+  claim every stack: Stack { @hulls(stack).size <= stack_height }
+
+  // Each hull is in one place.
+  claim every s in 0..stack_count {
+    every id in @stacks[s] { id < @wrecks.size }
+  }
+  claim every s in 0..stack_count {
+    every t in 0..stack_count {
+      every i, id in @stacks[s] {
+        every j, other in @stacks[t] {
+          if id == other { s == t and i == j }
+        }
+      }
+    }
+  }
+
+  // Nothing comes off a hull that has another on top of it.
+  claim every pub method {
+    every id, wreck in old @wrecks {
+      if (old self).is_buried(id) {
+        every kind: Kind {
+          if wreck.spot(kind) is :on_hull { @wrecks[id].spot(kind) is :on_hull }
+        }
+      }
+    }
+  }
+
+spec fn Yard.is_buried(self, id: Int) -> Bool {
+  any s in 0..stack_count {
+    any i in 0..@stacks[s].size - 1 { @stacks[s][i] == id }
+  }
+}
+
+pub fn Yard.new() -> Yard { Yard {} }
+
+// Returns a stack's hulls from the ground up.
+pub fn Yard.hulls(self, stack: Stack) -> [WreckId] { @stacks[Int(stack)] }
+
+pub fn Yard.has_room(self, stack: Stack) -> Bool { @hulls(stack).size < stack_height }
+
+// Returns the wreck whose part is in this slot.
+pub fn Yard.shelved_in(self, slot: Slot) -> WreckId? {
+  @wrecks.find_where(wreck => wreck.spots.has(:shelved(slot)))
+}
+
+// Returns the wreck that's at a place, or that the part there came from, unless it's buried.
+pub fn Yard.uncovered(self, place: Place) -> (WreckId, Spot) {
+  claim if succeeds { result.0 < @wrecks.size and result.1.is_in_stock() }
+  claim if succeeds and result.1 is :on_hull { not @is_buried(result.0) }
+
+  match place {
+    :top(stack) => (@hulls(stack).last() else fail Refusal.nothing_at(place), :on_hull)
+    :level(stack, level) => {
+      hulls = @hulls(stack)
+      if not 1 <= level <= hulls.size { fail Refusal.nothing_at(place) }
+      if level < hulls.size { fail Refusal.buried(stack, level) }
+      (hulls[level - 1], :on_hull)
+    }
+    :shelf(slot) => (@shelved_in(slot) else fail Refusal.nothing_at(place), :shelved(slot))
+  }
+}
+
+pub fn Yard.reach(self, kind: Kind, place: Place) -> Piece {
+  (id, spot) = @uncovered(place)
+  wreck = @wrecks[id]
+  if wreck.spot(kind) != spot { fail Refusal.no_such_part(kind, place) }
+  parts = Kind.all.filter(inner => kind.includes(inner) and wreck.spot(inner) == spot)
+  Piece { wreck: id, kind, spot, parts }
+}
+
+pub fn Yard.receive(edit self, take wreck: Wreck, stack: Stack) {
+  proved require @has_room(stack)
+
+  @stacks[Int(stack)].push(@wrecks.size)
+  @wrecks.push(wreck)
+}
+
+// Lifts the top hull of one stack onto another, and returns which wreck it is.
+pub fn Yard.restack(edit self, from: Stack, to: Stack) -> WreckId {
+  claim if fails { identical(self, old self) }
+
+  id = @hulls(from).last() else fail Refusal.nothing_at(:top(from))
+  if from == to { fail Refusal.same_stack }
+  if not @has_room(to) { fail Refusal.stack_full(to) }
+  _ = @stacks[Int(from)].pop()
+  @stacks[Int(to)].push(id)
+  id
+}
+
+// Takes a part off a hull, or out of a shelved assembly, and returns the slot where it now is.
+pub fn Yard.pull(edit self, kind: Kind, place: Place) -> Slot {
+  claim if fails { identical(self, old self) }
+  claim if succeeds { (old self).shelved_in(result) is none }
+
+  piece = @reach(kind, place)
+  wreck = @wrecks[piece.wreck]
+  is_in_assembly = kind.assembly is some(outer) and wreck.spot(outer) == piece.spot
+  if piece.spot is :shelved(_) and not is_in_assembly { fail Refusal.already_shelved(kind) }
+
+  slot = @free_slot() else fail Refusal.shelf_full
+  @wrecks[piece.wreck].relocate(kind, :shelved(slot))
+  slot
+}
+
+fn Yard.free_slot(self) -> Slot? {
+  for slot in 1..=shelf_size {
+    if @shelved_in(slot) is none { return slot }
+  }
+
+  none
+}

@@ -1,0 +1,60 @@
+fn whole_wreck() -> Wreck {
+  Wreck {
+    model: 0,
+    year: 1980,
+    fate: :rear_crash,
+    shell_kilos: 500,
+    bought_week: 1,
+    paid: 100,
+    spots: [:on_hull; kind_count],
+  }
+}
+
+// Returns a yard with this many wrecks in stack A.
+fn yard_with(count: Int) -> Yard {
+  var yard = Yard()
+  for _ in 0..count { yard.receive(whole_wreck(), :a) }
+  yard
+}
+
+test "a buried wreck has to be uncovered before it's stripped" {
+  var yard = yard_with(2)
+  expect yard.pull(:door, :level(:a, 1)) fails :buried(:a, 1)
+  expect yard.restack(:a, :b) == 1
+  expect yard.pull(:door, :level(:a, 1)) == 1
+  expect yard.wrecks.map(wreck => wreck.spot(:door)) == [:shelved(1), :on_hull]
+}
+
+test "a level outside the stack holds nothing" {
+  level = each(Int.min_value(), 0, 3, Int.max_value())
+  expect yard_with(2).reach(:door, :level(:a, level)) fails :nothing_at(_)
+}
+
+test "the crane needs a hull to lift and somewhere else to put it" {
+  var yard = yard_with(3)
+  expect yard.restack(:b, :c) fails :nothing_at(:top(:b))
+  yard.receive(whole_wreck(), :b)
+  expect yard.restack(:b, :b) fails :same_stack
+  expect yard.restack(:b, :a) fails :stack_full(:a)
+}
+
+test "an assembly brings the components that are still on it, and can be taken apart" {
+  var yard = yard_with(1)
+  expect yard.pull(:starter, :top(:a)) == 1
+  expect yard.pull(:engine, :top(:a)) == 2
+  expect yard.reach(:engine, :shelf(2)).parts == [:engine, :alternator]
+  expect yard.pull(:alternator, :top(:a)) fails :no_such_part(:alternator, _)
+
+  expect yard.pull(:alternator, :shelf(2)) == 3
+  expect yard.reach(:engine, :shelf(2)).parts == [:engine]
+  expect yard.pull(:alternator, :shelf(3)) fails :already_shelved(:alternator)
+  expect yard.pull(:engine, :shelf(2)) fails :already_shelved(:engine)
+}
+
+test "the shelf holds ten things" {
+  var yard = yard_with(2)
+  for kind in Kind.all.reversed() { _ = yard.pull(kind, :top(:a)) }
+  _ = yard.restack(:a, :b)
+  expect yard.pull(:engine, :top(:a)) == 10
+  expect yard.pull(:door, :top(:a)) fails :shelf_full
+}
