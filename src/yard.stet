@@ -1,4 +1,5 @@
 // The stacks of hulls, the shelf, and what has become of every part that came through the gate.
+import arrays
 import ./catalog { ModelId }
 import ./parts { Kind, kind_count }
 import ./town { Fate }
@@ -74,6 +75,12 @@ fn Wreck.relocate(edit self, kind: Kind, to: Spot) {
 // A part that can be got at. `parts` lists it, and any components that are still on it.
 pub data Piece { wreck: WreckId, kind: Kind, spot: Spot, parts: List<Kind> }
 
+// One sale: `parts` of a wreck, which went into a car of the model `buyer`.
+pub data Sale { wreck: WreckId, parts: List<Kind>, buyer: ModelId, price: Int, week: Int }
+
+// One trip to the crusher, with a hull or with something from the shelf.
+pub data Crushing { wreck: WreckId, is_hull: Bool, parts: List<Kind>, price: Int, week: Int }
+
 pub type Refusal =
   | nothing_at(Place)
   | buried(Stack, Int)
@@ -85,6 +92,8 @@ pub type Refusal =
 
 pub type Yard {
   pub readonly wrecks: List<Wreck> = [],
+  pub readonly sales: List<Sale> = [],
+  pub readonly crushings: List<Crushing> = [],
   stacks: [List<WreckId>; stack_count] = [[], [], [], []],
 }
   claim every stack: Stack { @hulls(stack).size <= stack_height }
@@ -101,6 +110,31 @@ pub type Yard {
         }
       }
     }
+  }
+
+  // No part is in two sales, whether alone or inside an assembly.
+  claim every i, sale in @sales {
+    every j, other in @sales {
+      if i != j and sale.wreck == other.wreck {
+        every kind in sale.parts { not other.parts.has(kind) }
+      }
+    }
+  }
+  claim every sale in @sales {
+    sale.wreck < @wrecks.size
+      and every kind in sale.parts { @wrecks[sale.wreck].spot(kind) is :sold }
+  }
+
+  // What's sold, scrapped or ruined never comes back into stock, and no sale is forgotten.
+  claim every pub method {
+    every id, wreck in old @wrecks {
+      every kind: Kind {
+        if not wreck.spot(kind).is_in_stock() { @wrecks[id].spot(kind) == wreck.spot(kind) }
+      }
+    }
+  }
+  claim every pub method {
+    every i, sale in old @sales { @sales.get(i) == sale }
   }
 
   // Nothing comes off a hull that has another on top of it.
@@ -197,4 +231,62 @@ fn Yard.free_slot(self) -> Slot? {
   }
 
   none
+}
+
+// Hands over a part, with the components that are still on it, and enters the sale in the books.
+pub fn Yard.sell(
+  edit self,
+  kind: Kind,
+  place: Place,
+  buyer: ModelId,
+  price: Int,
+  week: Int,
+) -> Sale {
+  claim if fails { identical(self, old self) }
+  claim if succeeds { @sales == old @sales + [result] and result.parts.has(kind) }
+
+  // The books list exactly the parts that left.
+  claim if succeeds {
+    every id, wreck in old @wrecks {
+      every part: Kind {
+        (@wrecks[id].spot(part) != wreck.spot(part))
+          == (id == result.wreck and result.parts.has(part))
+      }
+    }
+  }
+
+  piece = @reach(kind, place)
+  sale = Sale { wreck: piece.wreck, parts: piece.parts, buyer, price, week }
+  @wrecks[piece.wreck].relocate(kind, :sold)
+  @sales.push(sale)
+  sale
+}
+
+// Returns what the crusher pays for a hull with the parts that are on it, or for a shelf's slot.
+pub fn Wreck.scrap_value(self, spot: Spot, per_tonne: Size) -> Size {
+  shell = if spot is :on_hull { @shell_kilos } else { 0 }
+  (shell + @parts_at(spot).sum(kind => kind.kilos)) * per_tonne / 1000
+}
+
+// Flattens the top hull of a stack, or what's in a slot.
+pub fn Yard.crush(edit self, place: Place, per_tonne: Size, week: Int) -> Crushing {
+  claim if fails { identical(self, old self) }
+  claim if succeeds { result.price >= 0 }
+
+  (id, spot) = @uncovered(place)
+  wreck = @wrecks[id]
+  price = wreck.scrap_value(spot, per_tonne)
+  crushing = Crushing {
+    wreck: id,
+    is_hull: spot is :on_hull,
+    parts: wreck.parts_at(spot),
+    price,
+    week,
+  }
+
+  @wrecks[id].spots =
+    arrays.map(wreck.spots, each_spot => if each_spot == spot { :scrapped } else { each_spot })
+  if place is :top(stack) | :level(stack, _) { _ = @stacks[Int(stack)].pop() }
+  @crushings.push(crushing)
+  crushing
 }

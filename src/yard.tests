@@ -58,3 +58,37 @@ test "the shelf holds ten things" {
   expect yard.pull(:engine, :top(:a)) == 10
   expect yard.pull(:door, :top(:a)) fails :shelf_full
 }
+
+test "a component that went with its assembly can't be sold again" {
+  var yard = yard_with(1)
+  place = each(Place.top(:a), :shelf(1))
+  if place is :shelf(_) { _ = yard.pull(:nose, :top(:a)) }
+  expect yard.sell(:nose, place, 0, 470, 1).parts == [:nose, :radiator, :headlamp]
+  expect yard.sell(:radiator, place, 0, 140, 1) fails _
+  expect yard.sell(:nose, place, 0, 470, 1) fails _
+  expect yard.sales.size == 1
+}
+
+test "an assembly goes without a component that was already sold" {
+  var yard = yard_with(1)
+  _ = yard.sell(:mirror, :top(:a), 0, 70, 1)
+  expect yard.sell(:door, :top(:a), 0, 190, 1).parts == [:door]
+}
+
+test "a buried wreck can't be sold from or crushed" {
+  var yard = yard_with(3)
+  expect yard.sell(:door, :level(:a, 2), 0, 190, 1) fails :buried(:a, 2)
+  expect yard.crush(:level(:a, 1), 100, 1) fails :buried(:a, 1)
+}
+
+test "the crusher pays by weight, and spares what was pulled" {
+  var yard = yard_with(2)
+  expect yard.crush(:top(:a), 200, 1).price == 170  // 500 kg of shell and 350 kg of parts.
+  _ = yard.pull(:engine, :top(:a))
+  expect yard.crush(:top(:a), 200, 1).price == 134
+  expect yard.hulls(:a).is_empty()
+  expect yard.reach(:engine, :shelf(1)).parts == [:engine, :alternator, :starter]
+
+  expect yard.crush(:shelf(1), 200, 1).price == 36
+  expect yard.crush(:shelf(1), 200, 1) fails :nothing_at(:shelf(1))
+}
