@@ -1,0 +1,57 @@
+// The weekly auction, where the player makes one sealed bid on a lot against the other dealers.
+import random { Rng }
+import ./calendar { year_of }
+import ./catalog { Catalog }
+import ./parts { kind_count }
+import ./town { Casualty, Town }
+import ./yard { Spot, Wreck }
+
+pub type Lot {
+  pub readonly owner: Text,
+  pub readonly wreck: Wreck,
+  pub readonly guide: Size,
+  pub readonly is_open: Bool = true,
+  rival_bid: Size,
+}
+
+// The other dealers only count today's callers for this very model. They know nothing of shared
+// parts and don't think ahead, which is where the player's bargains come from.
+pub fn Lot.appraise(
+  car: Casualty,
+  town: Town,
+  catalog: Catalog,
+  week: Int,
+  per_tonne: Size,
+  edit rng: Rng,
+) -> Lot {
+  var spots = [Spot.ruined; kind_count]
+  for kind in car.good_parts { spots[Int(kind)] = :on_hull }
+  shell_kilos = catalog.models[car.model].body.shell_kilos
+  wreck = Wreck {
+    model: car.model,
+    year: car.year,
+    fate: car.fate,
+    shell_kilos,
+    bought_week: week,
+    paid: 0,
+    spots,
+  }
+
+  customers = town.cars.count(other => other.model == car.model and year_of(week) - other.year >= 7)
+  percent = 4 + customers / 3
+  guide =
+    wreck.scrap_value(:on_hull, per_tonne) + car.good_parts.sum(kind => kind.price) * percent / 100
+  Lot { owner: car.owner, wreck, guide, rival_bid: guide * rng.between(75, 125) / 100 }
+}
+
+pub type Hammer = won(Wreck) | lost_to(Size)
+
+// Opens the bids. A tie goes to the other dealer.
+pub fn Lot.bid(edit self, amount: Size) -> Hammer {
+  claim not @is_open
+  claim (result is :won(_)) == (amount > @rival_bid)
+  claim if result is :won(wreck) { wreck.paid == amount }
+
+  @is_open = false
+  if amount > @rival_bid { :won(Wreck { ..@wreck, paid: amount }) } else { :lost_to(@rival_bid) }
+}
