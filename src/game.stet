@@ -2,26 +2,40 @@
 import random { Rng }
 import ./auction { Hammer, Lot }
 import ./calendar { final_week }
-import ./catalog { Catalog }
+import ./catalog { Catalog, ModelId }
+import ./notebook { Notebook }
 import ./parts { Kind }
-import ./town { Town }
-import ./yard { Crushing, Place, Slot, Stack, WreckId, Yard, shelf_size }
+import ./town { Call, Town }
+import ./yard { Crushing, Piece, Place, Sale, Slot, Stack, WreckId, Yard, shelf_size }
 
 pub const starting_cash = 1500
 pub const rent = 150
 pub const hours_per_week = 12
 pub const crane_hours = 1
 pub const crusher_hours = 1
+pub const trial_hours = 2
+pub const manual_hours = 3
+pub const manual_price = 90
 
 const usual_scrap_price = 140
 
 pub type Stage = trading | lease_over | evicted | retired
 
-pub type Refusal = short_of_hours(Int) | short_of_cash(Int) | no_such_lot(Int) | lot_closed(Int)
+pub type Refusal =
+  | short_of_hours(Int)
+  | short_of_cash(Int)
+  | no_such_lot(Int)
+  | lot_closed(Int)
+  | no_such_call(Int)
+  | not_launched
+  | manual_owned
+  | already_known(fits: Bool)
+  | untried(call: Int, Place)
 
 pub type Game {
   pub readonly catalog: Catalog,
   pub readonly town: Town,
+  pub readonly notebook: Notebook,
   pub readonly yard: Yard = Yard(),
   pub readonly lots: List<Lot> = [],
   pub readonly stage: Stage = :trading,
@@ -38,9 +52,19 @@ pub type Game {
   claim @cash
     == starting_cash
       - @rent_paid
+      - manual_price * @notebook.manuals.size
       - @yard.wrecks.sum(wreck => wreck.paid)
       + @yard.sales.sum(sale => sale.price)
       + @yard.crushings.sum(crushing => crushing.price)
+
+  claim @notebook.is_true_of(@catalog)
+
+  // Everything that was ever sold fits the car that it was sold for.
+  claim every sale in @yard.sales {
+    every kind in sale.parts {
+      @catalog.shares(kind, @yard.wrecks[sale.wreck].model, sale.buyer)
+    }
+  }
 
   // What fits what is fixed for the whole game.
   claim every method { identical(@catalog, old @catalog) }
@@ -57,7 +81,7 @@ pub fn Game.new(seed: u32) -> Game {
   var rng = random.new(seed)
   catalog = Catalog.generate(edit rng)
   town = Town.settle(catalog, edit rng)
-  var game = Game { catalog, town, rng }
+  var game = Game { catalog, town, notebook: Notebook(catalog), rng }
   game.begin_week()
   game
 }
@@ -152,4 +176,89 @@ fn Game.sell_for_scrap(edit self, place: Place) -> Crushing {
   crushing = @yard.crush(place, @scrap_price, @week)
   @cash += crushing.price
   crushing
+}
+
+pub fn Game.call(self, number: Int) -> Call {
+  @town.call(number) else fail Refusal.no_such_call(number)
+}
+
+// Returns what a caller pays for these parts. An assembly that's been robbed fetches less.
+pub fn price_for(call: Call, parts: [Kind]) -> Size {
+  parts.sum(kind => kind.price) * call.request.percent / 100
+}
+
+pub fn hours_to_sell(piece: Piece) -> Size {
+  if piece.spot is :on_hull { piece.kind.hours } else { 0 }
+}
+
+// Sells a caller the part that they asked for, pulling it first if it's on a hull.
+pub fn Game.sell(edit self, number: Int, place: Place) -> Sale {
+  // The buyer is a car in town that asked for this part, and it won't buy a second one.
+  claim if succeeds {
+    any car in (old @town).cars {
+      car.model == result.buyer
+        and car.request is some(request)
+        and request.number == number
+        and result.parts.has(request.kind)
+    }
+  }
+
+  claim if succeeds {
+    @town.call(number) is none and @cash == old @cash + result.price
+  }
+
+  call = @call(number)
+  piece = @yard.reach(call.request.kind, place)
+  match @notebook.verdict(piece.kind, @yard.wrecks[piece.wreck].model, call.car.model) {
+    :fits => {}
+    :wont_fit => fail Refusal.already_known(fits: false)
+    :unknown => fail Refusal.untried(call: number, place)
+  }
+
+  @check_hours(hours_to_sell(piece))
+  sale = @yard.sell(piece.kind, place, call.car.model, price_for(call, piece.parts), @week)
+  @town.close_call(number)
+  @hours -= hours_to_sell(piece)
+  @cash += sale.price
+  sale
+}
+
+// The outcome of a trial fitting, after which the part is back where it was.
+pub data Trial { kind: Kind, donor: ModelId, host: ModelId, fits: Bool }
+
+pub fn Game.try_on_caller(edit self, number: Int, place: Place) -> Trial {
+  call = @call(number)
+  @try_on(call.request.kind, place, call.car.model)
+}
+
+pub fn Game.try_on_hull(edit self, kind: Kind, place: Place, host: Stack) -> Trial {
+  (id, _) = @yard.uncovered(:top(host))
+  @try_on(kind, place, @yard.wrecks[id].model)
+}
+
+fn Game.try_on(edit self, kind: Kind, place: Place, host: ModelId) -> Trial {
+  claim if succeeds {
+    result.fits == @catalog.shares(result.kind, result.donor, result.host)
+  }
+
+  donor = @yard.wrecks[@yard.reach(kind, place).wreck].model
+  verdict = @notebook.verdict(kind, donor, host)
+  if verdict is not :unknown { fail Refusal.already_known(fits: verdict is :fits) }
+  @check_hours(trial_hours)
+  @hours -= trial_hours
+  Trial { kind, donor, host, fits: @notebook.compare(@catalog, kind, donor, host) }
+}
+
+pub fn Game.is_launched(self, model: ModelId) -> Bool {
+  @catalog.models[model].first_year <= calendar.year_of(@week)
+}
+
+pub fn Game.buy_manual(edit self, model: ModelId) {
+  if not @is_launched(model) { fail Refusal.not_launched }
+  if @notebook.manuals.has(model) { fail Refusal.manual_owned }
+  if manual_price > @cash { fail Refusal.short_of_cash(manual_price) }
+  @check_hours(manual_hours)
+  @notebook.read_manual(@catalog, model)
+  @cash -= manual_price
+  @hours -= manual_hours
 }

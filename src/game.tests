@@ -66,3 +66,85 @@ test "closing the yard crushes all that's in it" {
   expect game.yard.crushings.size == 3
   expect game.yard.wrecks.all(wreck => not wreck.spots.any(spot => spot.is_in_stock()))
 }
+
+// Puts a whole wreck of this model on a stack, for nothing.
+fn Game.plant(edit self, model: ModelId, stack: Stack) {
+  spots = [yard.Spot.on_hull; parts.kind_count]
+  wreck = yard.Wreck {
+    model,
+    year: 1980,
+    fate: :rear_crash,
+    shell_kilos: 500,
+    bought_week: 1,
+    paid: 0,
+    spots,
+  }
+
+  @yard.receive(wreck, stack)
+}
+
+// Returns a game with a call that another model's part would answer, and that model.
+fn game_with_secret() -> (Game, Call, ModelId) {
+  game = Game(1)
+  for call in game.town.calls() {
+    for other in 0..game.catalog.models.size {
+      if other != call.car.model and game.catalog.fits(call.request.kind, other, call.car.model) {
+        return (game, call, other)
+      }
+    }
+  }
+
+  panic("this seed opens with such a call")
+}
+
+test "a part from the caller's own model sells at once, and only once" {
+  var game = Game(1)
+  call = game.town.calls()[0]
+  (number, kind) = (call.request.number, call.request.kind)
+  game.plant(call.car.model, :a)
+  game.plant(call.car.model, :b)
+  expect game.try_on_caller(number, :top(:a)) fails :already_known(true)
+
+  whole_price = kind.price + kind.components().sum(inner => inner.price)
+  expect game.sell(number, :top(:a)).price == whole_price * call.request.percent / 100
+  expect game.hours == 12 - kind.hours
+  expect game.sell(number, :top(:b)) fails :no_such_call(_)
+}
+
+test "a part from another model sells after a trial fitting" {
+  (start, call, other) = game_with_secret()
+  var game = start
+  game.plant(other, :a)
+  expect game.sell(call.request.number, :top(:a)) fails :untried(_, _)
+  if each(true, false) {
+    expect game.try_on_caller(call.request.number, :top(:a)).fits
+  } else {
+    game.plant(call.car.model, :b)
+    expect game.try_on_hull(call.request.kind, :top(:a), :b).fits
+  }
+
+  expect game.hours == 10
+  _ = game.pull(call.request.kind, :top(:a))
+  hours = game.hours
+  expect game.sell(call.request.number, :shelf(1)).buyer == call.car.model
+  expect game.hours == hours
+}
+
+test "a part that failed its trial is neither sold nor tried again" {
+  var game = Game(1)
+  call = game.town.calls()[0]
+  var other = 0
+  while game.catalog.fits(call.request.kind, other, call.car.model) { other += 1 }
+  game.plant(other, :a)
+  expect not game.try_on_caller(call.request.number, :top(:a)).fits
+  expect game.try_on_caller(call.request.number, :top(:a)) fails :already_known(false)
+  expect game.sell(call.request.number, :top(:a)) fails :already_known(false)
+}
+
+test "a manual is bought once, and not before its model is launched" {
+  var game = Game(1)
+  game.buy_manual(10)
+  expect (game.cash, game.hours) == (1500 - 90, 12 - 3)
+  expect game.buy_manual(10) fails :manual_owned
+  expect game.buy_manual(game.catalog.models.size - 1) fails :not_launched
+}
