@@ -1,0 +1,50 @@
+test parse {
+  " \t"               => none
+  "BID 2 $1,250 c"    => :bid(2, 1250, :c)
+  "bid 1 0"           => :bid(1, 0, none)
+  "  sell   12 "      => :sell(12, none)
+  "sell 12 S10"       => :sell(12, :shelf(10))
+  "try 3 b"           => :try_on_caller(3, :top(:b))
+  "try alt s1 d"      => :try_on_hull(:alternator, :shelf(1), :d)
+  "pull engine A2"    => :pull(:engine, :level(:a, 2))
+  "move a b"          => :move(:a, :b)
+  "crush d"           => :crush(:top(:d))
+  "manual Okuda Jade" => :manual("okuda jade")
+  "town"              => :town(none)
+  "notes door"        => :notes("door")
+  "n"                 => :next
+}
+
+test "a bad number, place or part is a mistake" {
+  line = each(
+    "bid 1 -5",
+    "bid 1 $",
+    "bid 1 99999999999999999999",
+    "bid 1 5 e",
+    "sell",
+    "sell x",
+    "crush s0",
+    "crush s11",
+    "crush a-1",
+    "crush é",
+    "pull wheel a",
+    "move a s1",
+    "next 3",
+    "manual",
+  )
+  expect parse(line) fails :misused(_)
+}
+
+expect parse("dance") fails :unknown_verb
+
+test "each verb's example is a command" { expect parse(each(Verb.all).example) is not none }
+
+test "a part can be named by its first letter" {
+  kind = each(Kind.all)
+  expect parse_kind(kind.name.first_bytes(1)) == kind
+}
+
+test "a place reads back as it's printed" (place: Place) {
+  if place is :level(_, level) and not 1 <= level <= yard.stack_height { return }
+  expect parse("crush {place}") == :crush(place)
+}
