@@ -290,3 +290,8 @@ pub fn Yard.crush(edit self, place: Place, per_tonne: Size, week: Int) -> Crushi
   @crushings.push(crushing)
   crushing
 }
+
+// Returns what customers have paid for a wreck's parts.
+pub fn Yard.takings(self, id: WreckId) -> Int {
+  @sales.sum(sale => if sale.wreck == id { sale.price } else { 0 })
+}

@@ -1,0 +1,132 @@
+// The week's main page: the phone, the auction, the stacks and the shelf.
+import ./calendar { date_of, final_week, year_of }
+import ./game { Game, price_for, rent }
+import ./leads { Holding, cars_in_town, cousins_in_town, holdings, last_crushed }
+import ./parts { Kind }
+import ./town { Call }
+import ./wording { banner, car_name, columns, dollars, paragraph, piece_name, short_year }
+import ./yard { Spot, Stack, Wreck, shelf_size, stack_height }
+
+pub fn heading(game: Game) -> Text {
+  banner("Week {game.week} of {final_week}: {date_of(game.week)}")
+}
+
+pub fn overview(game: Game) -> Text {
+  [phone(game), auction(game), stacks(game), shelf(game), purse(game)].join("\n")
+}
+
+pub fn status(game: Game) -> Text {
+  "[{dollars(game.cash)}, {game.hours.with_noun("hour")} left]"
+}
+
+fn purse(game: Game) -> Text {
+  line = "{status(game)} Rent is {dollars(rent)}. The crusher pays {dollars(game.scrap_price)} a tonne.\n"
+  if game.cash >= 0 { return line }
+  line + "YOU'RE IN DEBT. Raise {dollars(-game.cash)} this week, or the landlord takes the yard.\n"
+}
+
+fn phone(game: Game) -> Text {
+  calls = game.town.calls()
+  if calls.is_empty() { return "The phone is quiet.\n" }
+
+  var rows: List<List<Text>> = [["CALL", "From", "Car", "Wants", "Offer", "Waits", "Your stock"]]
+  for call in calls {
+    request = call.request
+    rows.push([
+      "{request.number}",
+      call.car.owner.cut(' ').1 else panic("an owner has two names"),
+      car_name(game, call.car.model, call.car.year),
+      request.kind.name,
+      dollars(price_for(call, [request.kind] + request.kind.components())),
+      if request.last_week == game.week { "no" } else { "{request.last_week - game.week} wk" },
+      stock_for(game, call),
+    ])
+  }
+
+  columns(rows, "rlllr")
+}
+
+fn stock_for(game: Game, call: Call) -> Text {
+  fitting = leads.leads(game, call, :fits)
+  if not fitting.is_empty() { return "FITS {places(fitting)}" }
+  if last_crushed(game, call) is some(week) { return "crushed in {short_year(year_of(week))}" }
+  untried = leads.leads(game, call, :unknown)
+  if untried.is_empty() { "" } else { "try {places(untried)}" }
+}
+
+// Lists a few places, with the buried ones in parentheses.
+fn places(found: [Holding]) -> Text {
+  shown =
+    found.first_items(3).map(one => if one.is_buried { "({one.place})" } else { "{one.place}" })
+  shown.join(" ") + if found.size > shown.size { "+" } else { "" }
+}
+
+fn auction(game: Game) -> Text {
+  var rows: List<List<Text>> = [
+    ["LOT", "Wreck", "Good parts", "In town", "Scrap", "Guide", "Story"],
+  ]
+  for at, lot in game.lots {
+    if not lot.is_open { continue }
+    rows.push(
+      ["{at + 1}"] + hull_cells(game, lot.wreck) + [dollars(lot.guide), lot.wreck.fate.title]
+    )
+  }
+
+  if rows.size == 1 { "There's nothing left at the auction.\n" } else { columns(rows, "rlllrr") }
+}
+
+fn stacks(game: Game) -> Text {
+  var rows: List<List<Text>> = [["YARD", "Hull", "Good parts", "In town", "Scrap", "Earned"]]
+  for holding in holdings(game) {
+    if holding.spot is not :on_hull { continue }
+    place = if holding.is_buried { " ({holding.place})" } else { "{holding.place}" }
+    earned = dollars(game.yard.takings(holding.wreck))
+    rows.push([place] + hull_cells(game, game.yard.wrecks[holding.wreck]) + [earned])
+  }
+
+  room = Stack.all.map(stack => "{stack.letter} {stack_height - game.yard.hulls(stack).size}")
+  table = if rows.size == 1 { "The yard is empty. " } else { columns(rows, "llllrr") }
+  "{table}Room on the stacks: {room.join(", ")}\n"
+}
+
+fn hull_cells(game: Game, wreck: Wreck) -> List<Text> {
+  [
+    car_name(game, wreck.model, wreck.year),
+    diagram(wreck),
+    market(game, wreck, :on_hull),
+    dollars(wreck.scrap_value(:on_hull, game.scrap_price)),
+  ]
+}
+
+// Shows each good part by its first letter, with components after their assembly's capital.
+fn diagram(wreck: Wreck) -> Text {
+  var letters = ""
+  for kind in Kind.all {
+    letter = if wreck.spot(kind) is :on_hull { kind.name.first_bytes(1) } else { "." }
+    letters.add(if kind.assembly is none { " {letter.upper_ascii()}" } else { letter })
+  }
+
+  letters.trim()
+}
+
+fn market(game: Game, wreck: Wreck, spot: Spot) -> Text {
+  cousins = cousins_in_town(game, wreck.model, wreck.parts_at(spot))
+  "{cars_in_town(game, wreck.model)}".pad_start(3) + if cousins > 0 { " +{cousins}" } else { "" }
+}
+
+fn shelf(game: Game) -> Text {
+  var rows: List<List<Text>> = [["SHELF", "From", "Part", "In town"]]
+  for holding in holdings(game) {
+    if holding.spot is :on_hull { continue }
+    wreck = game.yard.wrecks[holding.wreck]
+    rows.push([
+      "{holding.place}",
+      car_name(game, wreck.model, wreck.year),
+      piece_name(wreck.parts_at(holding.spot)),
+      market(game, wreck, holding.spot),
+    ])
+  }
+
+  table = if rows.size == 1 { "The shelf is empty. " } else { columns(rows, "") }
+  "{table}Room on the shelf: {shelf_size - (rows.size - 1)}\n"
+}

@@ -1,0 +1,54 @@
+// Returns the line that has this text, with single spaces between its words.
+fn line_with(page: Str, text: Str) -> Text {
+  line = page.lines().first_where(line => line.contains(text)) else return "no {text} in\n{page}"
+  line.words().list().join(" ")
+}
+
+// Returns week 4 of a game, in which call 6 is for the alternator of the hull in stack A.
+fn game_with_a_match() -> Game {
+  var game = Game(1)
+  for _ in 0..3 {
+    onyx = game.lots.find_where(lot => game.catalog.models[lot.wreck.model].name == "Onyx")
+    if onyx is some(at) and game.yard.wrecks.is_empty() { _ = game.bid(at + 1, 400, :a) }
+    game.end_week()
+  }
+
+  game
+}
+
+test "a call shows what fits it, as that's buried, shelved or crushed" {
+  var game = game_with_a_match()
+  expect line_with(overview(game), "Quinn") == "6 Quinn '73 Okuda Onyx alternator $140 no FITS A"
+  match each(1..=3) {
+    1 => {
+      _ = game.bid(2, 400, :a)
+      expect line_with(overview(game), "Quinn").ends_with("FITS (A1)")
+    }
+    2 => {
+      _ = game.pull(:alternator, :top(:a))
+      expect line_with(overview(game), "Quinn").ends_with("FITS S1")
+      expect line_with(overview(game), "Room on the shelf").ends_with(": 9")
+    }
+    else => {
+      _ = game.crush(:top(:a))
+      expect line_with(overview(game), "Quinn").ends_with("crushed in '85")
+    }
+  }
+}
+
+test "a hull shows the parts that are still on it, and what it has earned" {
+  var game = game_with_a_match()
+  expect line_with(overview(game), "'71 Okuda Onyx") == "A '71 Okuda Onyx .as . ..h D. 5 $73 $0"
+  _ = game.sell(6, :top(:a))
+  expect line_with(overview(game), "'71 Okuda Onyx") == "A '71 Okuda Onyx ..s . ..h D. 5 $71 $140"
+}
+
+test "a player in debt is warned" {
+  var game = Game(1)
+  while game.cash >= 0 {
+    expect not overview(game).contains("DEBT")
+    game.end_week()
+  }
+
+  expect line_with(overview(game), "DEBT").contains("Raise $150 this week")
+}
