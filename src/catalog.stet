@@ -61,7 +61,7 @@ type Habit = last_model | sister_model | rival(Maker)
 const reuse_percent = 80
 
 // Without this, a few small parts would come to fit nearly everything.
-const design_life_years = 10
+const design_life_years = 13
 
 pub fn Catalog.generate(edit rng: Rng) -> Catalog {
   var models = Maker.all.flat_map(maker => plan_range(maker, edit rng))
@@ -100,7 +100,7 @@ fn plan_range(maker: Maker, edit rng: Rng) -> List<Model> {
     while first_year <= final_year {
       last_year = first_year + rng.between(6, 8)
       name = names[models.size]
-      appeal = rng.between(1, 4).pow(2)
+      appeal = rng.between(2, 6).pow(2)
       weak_spot = Kind.all[rng.below(kind_count)]
       models.push(Model {
         name,
@@ -122,9 +122,9 @@ fn plan_range(maker: Maker, edit rng: Rng) -> List<Model> {
 
 fn pick_habit(maker: Maker, edit rng: Rng) -> Habit {
   rivals = Maker.all.filter(other => other != maker)
-  match rng.below(3) {
-    0 => :last_model
-    1 => :sister_model
+  match rng.below(8) {
+    0..=2 => :last_model
+    3..=5 => :sister_model
     else => :rival(rivals[rng.below(rivals.size)])
   }
 }

@@ -4,7 +4,7 @@ fn line_with(page: Str, text: Str) -> Text {
   line.words().list().join(" ")
 }
 
-// Returns week 4 of a game, in which call 6 is for the alternator of the hull in stack A.
+// Returns week 4 of a game, in which call 8 is for the radiator of the hull in stack A.
 fn game_with_a_match() -> Game {
   var game = Game(1)
   for _ in 0..3 {
@@ -18,29 +18,29 @@ fn game_with_a_match() -> Game {
 
 test "a call shows what fits it, as that's buried, shelved or crushed" {
   var game = game_with_a_match()
-  expect line_with(overview(game), "Quinn") == "6 Quinn '73 Okuda Onyx alternator $140 no FITS A"
+  expect line_with(overview(game), "Gill") == "8 Gill '73 Okuda Onyx radiator $165 no FITS A"
   match each(1..=3) {
     1 => {
-      _ = game.bid(2, 400, :a)
-      expect line_with(overview(game), "Quinn").ends_with("FITS (A1)")
+      _ = game.bid(1, 400, :a)
+      expect line_with(overview(game), "Gill").ends_with("FITS (A1)")
     }
     2 => {
-      _ = game.pull(:alternator, :top(:a))
-      expect line_with(overview(game), "Quinn").ends_with("FITS S1")
+      _ = game.pull(:radiator, :top(:a))
+      expect line_with(overview(game), "Gill").ends_with("FITS S1")
       expect line_with(overview(game), "Room on the shelf").ends_with(": 9")
     }
     else => {
       _ = game.crush(:top(:a))
-      expect line_with(overview(game), "Quinn").ends_with("crushed in '85")
+      expect line_with(overview(game), "Gill").ends_with("crushed in '85")
     }
   }
 }
 
 test "a hull shows the parts that are still on it, and what it has earned" {
   var game = game_with_a_match()
-  expect line_with(overview(game), "'71 Okuda Onyx") == "A '71 Okuda Onyx .as . ..h D. 5 $73 $0"
-  _ = game.sell(6, :top(:a))
-  expect line_with(overview(game), "'71 Okuda Onyx") == "A '71 Okuda Onyx ..s . ..h D. 5 $71 $140"
+  expect line_with(overview(game), "'69 Okuda Onyx") == "A '69 Okuda Onyx Eas G Nrh Dm 2 $132 $0"
+  _ = game.sell(8, :top(:a))
+  expect line_with(overview(game), "'69 Okuda Onyx") == "A '69 Okuda Onyx Eas G N.h Dm 2 $131 $165"
 }
 
 test "a player in debt is warned" {
