@@ -5,7 +5,7 @@ import ./game { Game, rent }
 import ./leads { cars_in_town, holdings, leads }
 import ./yard { Place, Stack, Wreck }
 
-type Style =
+pub type Style =
   | scrapper  // Crushes all that it buys, and ignores the phone.
   | dealer    // Keeps hulls for the callers' own models.
   | scholar   // Also buys manuals, tries fittings and thinks of the customers to come.
@@ -96,7 +96,7 @@ fn clear_space(edit game: Game, style: Style) {
   }
 }
 
-fn play(seed: u32, style: Style) -> Game {
+pub fn play(seed: u32, style: Style) -> Game {
   var game = Game(seed)
   while game.stage is :trading {
     if game.week < final_week - 3 { shop(edit game, style) }
