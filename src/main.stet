@@ -1,7 +1,9 @@
 // The Salvage Yard, a game that reads and prints whole lines.
 import cli
-import random
-import ./catalog { Catalog }
+import io
+import system
+import ./game { Game }
+import ./session
 
 // Run a car salvage yard, where parts secretly fit several models.
 data Options {
@@ -10,11 +12,24 @@ data Options {
 
 Options is cli.Cli { seed as "--seed N" }
 
+fn play(seed: u32) {
+  var game = Game(seed)
+  io.write_stdout(session.welcome(game, seed))
+  while game.stage is :trading {
+    line = if io.read_stdin_line(system.no_limit) is some(bytes) {
+      bytes.utf8_lossy()
+    } else {
+      "quit"
+    }
+
+    io.write_stdout(session.reply(edit game, line))
+  }
+}
+
 fn main() -> u8 {
   options = cli.read<Options>("salvage") catch e { return cli.report(e) }
-  var rng = random.new(options.seed else u32(Random.below(1_000_000)))
-  for model in Catalog.generate(edit rng).models {
-    Console.print("{model.title()}, {model.first_year} to {model.last_year}")
+  play(options.seed else u32(Random.below(1_000_000))) catch e {
+    return io.report(1, "salvage: {e}")
   }
 
   0

@@ -1,16 +1,17 @@
 // The kinds of part that every car has, and which of them are inside an assembly.
 
 // A price is in dollars, for the part by itself. The hours are the work of taking it off a hull.
-pub table Kind | price: Int | hours: Int | kilos: Int | assembly: Kind? {
-  engine       | 420        | 4          | 160        | none
-  alternator   | 130        | 1          | 10         | :engine
-  starter      | 110        | 1          | 10         | :engine
-  gearbox      | 380        | 3          | 70         | none
-  nose         | 240        | 3          | 50         | none
-  radiator     | 140        | 1          | 10         | :nose
-  headlamp     | 90         | 1          | 5          | :nose
-  door         | 190        | 2          | 30         | none
-  mirror       | 70         | 1          | 5          | :door
+// The snag is what stops one that doesn't fit.
+pub table Kind | price: Int | hours: Int | kilos: Int | assembly: Kind? | snag: Str {
+  engine       | 420        | 4          | 160        | none            | "the mounts are an inch out"
+  alternator   | 130        | 1          | 10         | :engine         | "the pulley misses the belt"
+  starter      | 110        | 1          | 10         | :engine         | "the teeth don't mesh"
+  gearbox      | 380        | 3          | 70         | none            | "the shaft has the wrong splines"
+  nose         | 240        | 3          | 50         | none            | "the hood won't shut"
+  radiator     | 140        | 1          | 10         | :nose           | "the hoses don't reach"
+  headlamp     | 90         | 1          | 5          | :nose           | "it squints at the sky"
+  door         | 190        | 2          | 30         | none            | "the hinges don't line up"
+  mirror       | 70         | 1          | 5          | :door           | "the holes are too far apart"
 }
 
 pub const kind_count = 9

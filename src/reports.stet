@@ -45,7 +45,7 @@ pub fn census(game: Game) -> Text {
   }
 
   columns(rows, "lllrrrrr")
-    + "Nobody calls about a car under 4. They call most from 9 to 12, and then scrap it.\n"
+    + "Owners never call before age 4, call most from 9 to 12, and then scrap the car.\n"
 }
 
 // Lists a model's cars and their owners.

@@ -1,0 +1,29 @@
+Buy wrecks, sell their parts to the people who call, and end the lease rich.
+You work one week of each season, so the town ages a year in four turns.
+
+  bid 2 250 [A]    Make your one sealed bid on lot 2. A win goes on stack A, or
+                   on the lowest. Rivals bid within a quarter of the guide.
+  sell 7 [A]       Sell caller 7 a part that's known to fit. Off a hull, that
+                   takes as long as pulling it. Off the shelf, it takes no time.
+  try 7 A          Try the part at A on caller 7's car.                     2 h
+  try door S1 B    Try the door in slot S1 on the hull at B.                2 h
+  manual wren      Learn what a model shares with its maker's          $90, 3 h
+                   earlier ones. Only a trial finds a swap between makers.
+  pull engine A    Move a part to the shelf, from a hull or an assembly.  1-4 h
+  move A B         Lift the top hull of stack A onto stack B.               1 h
+  crush A          Sell a hull for its weight. A slot is emptied at once.   1 h
+  next             Pay the rent and go on to the next week.
+
+  look   town [MODEL]   notes [MODEL or PART]   books   help   quit
+
+A to D are the tops of your stacks, and S1 to S10 are the shelf. A place in
+parentheses, like (A1), is buried: move what's on top before you touch it.
+
+"Eas G Nrh Dm" is a whole car, and a dot is a part that's ruined or gone:
+  Engine $420, 4 h, carrying the alternator $130 and starter $110
+  Gearbox $380, 3 h
+  Nose $240, 3 h, carrying the radiator $140 and headlamp $90
+  Door $190, 2 h, carrying the mirror $70
+An assembly is sold with whatever is still on it, and fetches less without.
+"In town 12 +30" means 12 cars of that model, and 30 more that you know to
+share a part with it. Makers have habits, so old swaps hint at new ones.

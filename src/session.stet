@@ -1,0 +1,196 @@
+// Carries out each line that the player types, and words the answer.
+import ./books
+import ./calendar { final_year, opening_year }
+import ./catalog { ModelId }
+import ./commands { Command }
+import ./game as rules { Game, Trial }
+import ./leads
+import ./parts { Kind }
+import ./reports
+import ./screen
+import ./wording { banner, car_name, dollars, in_prose, paragraph, piece_name }
+import ./yard { Place, Stack, WreckId, stack_height }
+
+const help: [u8] = embed "help.txt"
+
+type Refusal = no_such_model | nothing_fits(call: Int) | yard_full
+
+pub fn welcome(game: Game, seed: u32) -> Text {
+  story = "It's {opening_year}, and you hold the lease on a cramped scrapyard until the end of {final_year}."
+    + " Bid on wrecks, sell their parts to callers, and crush what you have no room for."
+    + " The makers share more parts than they admit, and today's best sellers will all break down one day."
+  first_steps = "Type help to learn the trade, or jump in with: bid 1 250"
+  banner("THE SALVAGE YARD: town {seed}")
+    + paragraph(story)
+    + paragraph(first_steps)
+    + "\n"
+    + week_page(game)
+}
+
+fn week_page(game: Game) -> Text { screen.heading(game) + screen.overview(game) }
+
+// Returns whole lines, or nothing for a blank line.
+pub fn reply(edit game: Game, line: Str) -> Text {
+  command = commands.parse(line) catch mistake { return paragraph("{mistake}") }
+  perform(edit game, command else return "") catch refusal {
+    paragraph(match refusal {
+      Refusal(reason) => explain(reason)
+      yard.Refusal(reason) => explain_yard(reason)
+      rules.Refusal(reason) => explain_game(game, reason)
+    })
+  }
+}
+
+fn perform(edit game: Game, command: Command) -> Text {
+  outcome = match command {
+    :look => return week_page(game)
+    :help => return help.utf8_lossy()
+    :books => return books.ledger(game)
+    :town(none) => return reports.census(game)
+    :town(some(name)) => return reports.register(game, model_named(game, name))
+    :notes(none) => return reports.interchanges(game, Kind.all)
+    :notes(some(topic)) => return notes_on(game, topic)
+    :next => {
+      game.end_week()
+      return "\n" + if game.stage is :trading { week_page(game) } else { books.reckoning(game) }
+    }
+    :quit => {
+      game.retire()
+      return "\n" + books.reckoning(game)
+    }
+    :bid(lot, amount, stack) => bid(edit game, lot, amount, stack else lowest_stack(game))
+    :move(from, to) => {
+      id = game.restack(from, to)
+      paragraph("The crane swings the {wreck_name(game, id)} onto stack {to.letter}.")
+    }
+    :pull(kind, place) => {
+      slot: Place = :shelf(game.pull(kind, place))
+      paragraph("The {piece_name(game.yard.reach(kind, slot).parts)} goes on the shelf, at {slot}.")
+    }
+    :crush(place) => crush(edit game, place)
+    :sell(number, place) => sell(edit game, number, place else best_place(game, number))
+    :try_on_caller(number, place) => {
+      trial = game.try_on_caller(number, place)
+      trial_story(game, trial)
+        + if trial.fits { "To close the deal: sell {number} {place}\n" } else { "" }
+    }
+    :try_on_hull(kind, place, host) => {
+      trial = game.try_on_hull(kind, place, host)
+      trial_story(game, trial)
+    }
+    :manual(name) => {
+      model = model_named(game, name)
+      game.buy_manual(model)
+      reports.model_notes(game, model)
+    }
+  }
+
+  "{outcome}{screen.status(game)}\n"
+}
+
+fn model_named(game: Game, name: Str) -> ModelId {
+  reports.find_model(game, name) else fail Refusal.no_such_model
+}
+
+fn notes_on(game: Game, topic: Str) -> Text {
+  if commands.parse_kind(topic) is some(kind) { return reports.interchanges(game, [kind]) }
+  reports.model_notes(game, model_named(game, topic))
+}
+
+fn wreck_name(game: Game, id: WreckId) -> Text {
+  car_name(game, game.yard.wrecks[id].model, game.yard.wrecks[id].year)
+}
+
+fn lowest_stack(game: Game) -> Stack {
+  with_room = Stack.all.filter(stack => game.yard.has_room(stack))
+  with_room.min_by(stack => game.yard.hulls(stack).size) else fail Refusal.yard_full
+}
+
+fn best_place(game: Game, number: Int) -> Place {
+  leads.leads(game, game.call(number), :fits).first()?.place
+    else fail Refusal.nothing_fits(call: number)
+}
+
+fn bid(edit game: Game, number: Int, amount: Size, stack: Stack) -> Text {
+  match game.bid(number, amount, stack) {
+    :lost_to(price) => paragraph("Another dealer takes lot {number} for {dollars(price)}.")
+    :won(wreck) => {
+      car = "{game.lots[number - 1].owner}'s {car_name(game, wreck.model, wreck.year)}"
+      paragraph("Sold! {car} is yours, on top of stack {stack.letter}.")
+    }
+  }
+}
+
+fn crush(edit game: Game, place: Place) -> Text {
+  crushing = game.crush(place)
+  price = dollars(crushing.price)
+  if not crushing.is_hull {
+    return paragraph("The {piece_name(crushing.parts)} goes for {price} as scrap.")
+  }
+
+  lost = crushing.parts.sum(kind => kind.price)
+  regret = if lost > 0 { ", with {dollars(lost)} of parts still on it" } else { ", picked clean" }
+  paragraph("CRUNCH. The {wreck_name(game, crushing.wreck)} goes for {price}{regret}.")
+}
+
+fn sell(edit game: Game, number: Int, place: Place) -> Text {
+  owner = game.call(number).car.owner
+  sale = game.sell(number, place)
+  part = "the {piece_name(sale.parts)} from the {wreck_name(game, sale.wreck)}"
+  is_swap = sale.buyer != game.yard.wrecks[sale.wreck].model
+  aside = if is_swap {
+    " The {game.catalog.models[sale.buyer].name} will never know."
+  } else {
+    ""
+  }
+
+  paragraph("{owner} pays {dollars(sale.price)} for {part}.{aside}")
+}
+
+fn trial_story(game: Game, trial: Trial) -> Text {
+  part = "The {game.catalog.models[trial.donor].title()}'s {trial.kind.name}"
+  host = game.catalog.models[trial.host].title()
+  if not trial.fits {
+    return paragraph("{part} won't go on the {host}: {trial.kind.snag}. You note it down.")
+  }
+
+  paragraph("It fits! {part} bolts straight onto the {host}. Into the notebook it goes.")
+}
+
+fn explain(reason: Refusal) -> Text {
+  match reason {
+    :no_such_model => "Nobody has heard of that model. Type town for the list."
+    :nothing_fits(call) =>
+      "You have nothing that's known to fit. If you have a hunch: try {call} PLACE"
+    :yard_full => "All your stacks are full. Crush something first."
+  }
+}
+
+fn explain_yard(reason: yard.Refusal) -> Text {
+  match reason {
+    :nothing_at(place) => "There's nothing at {place}."
+    :buried(stack, level) =>
+      "{stack.letter}{level} is buried. Move or crush the top of stack {stack.letter} first."
+    :no_such_part(kind, place) => "There's no good {kind.name} at {place}."
+    :stack_full(stack) => "Stack {stack.letter} is already {stack_height} high."
+    :same_stack => "It's already on that stack."
+    :shelf_full => "The shelf is full. Sell or crush something from it first."
+    :already_shelved(kind) => "That {kind.name} already has a slot of its own."
+  }
+}
+
+fn explain_game(game: Game, reason: rules.Refusal) -> Text {
+  match reason {
+    :short_of_hours(hours) =>
+      "That takes {hours.with_noun("hour")}, and you have {game.hours} left this week."
+    :short_of_cash(amount) => "That takes {dollars(amount)}, and you have {dollars(game.cash)}."
+    :no_such_lot(number) => "There's no lot {number} this week."
+    :lot_closed(number) => "Lot {number} has been sold."
+    :no_such_call(number) => "Nobody is waiting on call {number}."
+    :not_launched => explain(:no_such_model)
+    :manual_owned => "You have that manual. Type notes and the model's name to read it."
+    :already_known(true) => "You already know that it fits."
+    :already_known(false) => "Your notebook says that it won't fit."
+    :untried(call, place) => "You don't know that it fits. Find out with: try {call} {place}"
+  }
+}

@@ -1,0 +1,111 @@
+import random { Rng }
+import ./yard { shelf_size }
+
+// Plays each line, and expects its answer to begin with the text beside it.
+fn converse(seed: u32, turns: [(Str, Str)]) {
+  var game = Game(seed)
+  for (line, expected) in turns {
+    expect (line, reply(edit game, line).first_bytes(expected.size)) == (line, expected)
+  }
+}
+
+test "a first week in town 7" {
+  converse(7, [
+    ("sell 1", "You have nothing that's known to fit."),
+    ("bid 3 250", "Sold! "),
+    ("bid 3 300", "Lot 3 has been sold.\n"),
+    ("bid 2 1", "Another dealer takes lot 2 for $"),
+    ("bid 1 9000", "That takes $9,000, and you have $1,250.\n"),
+    ("bid 1 430 a", "Sold! "),
+    ("sell 2", "A1 is buried. Move or crush the top of stack A first.\n"),
+    ("sell 1 a", "You don't know that it fits. Find out with: try 1 A\n"),
+    ("move a b", "The crane swings the '73 Halden Swift onto stack B.\n[$820, 11 hours left]\n"),
+    ("pull door a", "The door with mirror goes on the shelf, at S1.\n[$820, 9 hours left]\n"),
+    ("pull mirror s1", "The mirror goes on the shelf, at S2.\n"),
+    (
+      "sell 2",
+      "Yuki Okoro pays $231 for the door from the '79 Corvane Zonda.\n[$1,051, 8 hours left]\n",
+    ),
+    ("sell 2", "Nobody is waiting on call 2.\n"),
+    ("try 1 b", "The Halden Swift's engine won't go on the Okuda Flint"),
+    ("sell 1 b", "Your notebook says that it won't fit.\n"),
+    ("manual halden raven", "Halden Raven, a wagon made '80-now, with 21 in town\n"),
+    ("manual lemon", "Nobody has heard of that model."),
+    ("pull engine b", "That takes 4 hours, and you have 3 left this week.\n"),
+    ("crush s2", "The mirror goes for $0 as scrap.\n"),
+    ("crush a", "CRUNCH. The '79 Corvane Zonda goes for $89, with $980 of parts still on it.\n"),
+    ("crush a", "There's nothing at A.\n"),
+    ("next", "\n== Week 2 of 60: Spring 1985 =="),
+  ])
+}
+
+// Returns a command that makes sense often enough to keep a yard busy.
+fn random_line(game: Game, edit rng: Rng) -> Text {
+  calls = game.town.calls()
+  call = if calls.is_empty() { 0 } else { calls[rng.below(calls.size)].request.number }
+  (stack, other) = (Stack.all[rng.below(4)].letter, Stack.all[rng.below(4)].letter)
+  places: List<Text> = [stack, stack, "{stack}{rng.between(1, 3)}", "S{rng.between(1, shelf_size)}"]
+  place = places[rng.below(places.size)]
+  kind = Kind.all[rng.below(Kind.all.size)].name
+  model = game.catalog.models[rng.below(game.catalog.models.size)].name
+  lines: List<Text> = [
+    "bid {rng.between(1, 5)} {rng.between(150, 300)}",
+    "bid {rng.between(1, 5)} {rng.between(150, 300)} {stack}",
+    "sell {call}",
+    "sell {call}",
+    "sell {call} {place}",
+    "try {call} {place}",
+    "try {kind} {place} {other}",
+    "pull {kind} {place}",
+    "move {stack} {other}",
+  ]
+  rarer: List<Text> = [
+    "crush {place}",
+    "manual {model}",
+    "notes {model}",
+    "notes",
+    "town",
+    "town {model}",
+    "books",
+    "next",
+  ]
+  if rng.below(5) == 0 { rarer[rng.below(rarer.size)] } else { lines[rng.below(lines.size)] }
+}
+
+// Every part that's in stock is somewhere that the player can see, and a slot holds one piece.
+fn check_stock(game: Game) {
+  held = leads.holdings(game)
+  for id, wreck in game.yard.wrecks {
+    for kind in Kind.all {
+      spot = wreck.spot(kind)
+      if spot.is_in_stock() {
+        expect held.count(one => one.wreck == id and one.spot == spot) == 1
+      }
+
+      if spot is :shelved(_) { expect wreck.parts_at(spot)[0].includes(kind) }
+    }
+  }
+}
+
+test "random play loses no part, and prints whole lines that fit the page" (seed: u32) {
+  set_time_limit(120s)
+  var game = Game(seed), rng = random.new(seed)
+  for _ in 0..600 {
+    answer = reply(edit game, random_line(game, edit rng))
+    expect answer.ends_with("\n")
+    for line in answer.lines() { expect line.size <= wording.page_width }
+    check_stock(game)
+    if game.stage is not :trading { break }
+  }
+}
+
+test "the help gives the real prices and hours" {
+  text = help.utf8_lossy().lower_ascii()
+  for kind in Kind.all {
+    hours = if kind.assembly is none { ", {kind.hours} h" } else { "" }
+    expect text.contains("{kind.name} ${kind.price}{hours}")
+  }
+
+  expect text.contains("${rules.manual_price}, {rules.manual_hours} h")
+  expect text.lines().all(line => line.size <= wording.page_width)
+}
