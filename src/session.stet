@@ -5,6 +5,7 @@ import ./catalog { ModelId }
 import ./commands { Command }
 import ./game as rules { Game, Trial }
 import ./leads
+import ./newspaper
 import ./parts { Kind }
 import ./reports
 import ./screen
@@ -27,7 +28,9 @@ pub fn welcome(game: Game, seed: u32) -> Text {
     + week_page(game)
 }
 
-fn week_page(game: Game) -> Text { screen.heading(game) + screen.overview(game) }
+fn week_page(game: Game) -> Text {
+  screen.heading(game) + newspaper.news(game) + screen.overview(game)
+}
 
 // Returns whole lines, or nothing for a blank line.
 pub fn reply(edit game: Game, line: Str) -> Text {
