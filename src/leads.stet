@@ -1,6 +1,6 @@
 // Matches the yard's stock with the town's needs, going only by what the notebook knows.
 import ./catalog { ModelId }
-import ./game { Game }
+import ./game { Game, price_for }
 import ./notebook { Verdict }
 import ./parts { Kind }
 import ./town { Call }
@@ -39,12 +39,30 @@ pub fn leads(game: Game, call: Call, verdict: Verdict) -> List<Holding> {
       and game.notebook.verdict(kind, wreck.model, call.car.model) == verdict
   })
 
-  found.sort_by(holding => {
-    parts = game.yard.wrecks[holding.wreck].parts_at(holding.spot)
-    (holding.is_buried, -parts.filter(part => kind.includes(part)).sum(part => part.price))
-  })
+  found.sort_by(holding => (holding.is_buried, -offer_for(game, call, holding)))
 
   found
+}
+
+// Returns what the caller would pay for the part that's here, with the components that it still
+// has.
+pub fn offer_for(game: Game, call: Call, holding: Holding) -> Int {
+  parts = game.yard.wrecks[holding.wreck].parts_at(holding.spot)
+  price_for(call, parts.filter(part => call.request.kind.includes(part)))
+}
+
+// Returns the numbers of the unsold lots that are known to have what a caller wants.
+pub fn fitting_lots(game: Game, call: Call) -> List<Int> {
+  kind = call.request.kind
+  var numbers = List<Int>()
+  for at, lot in game.lots {
+    if not lot.is_open or lot.wreck.spot(kind) is not :on_hull { continue }
+    if game.notebook.verdict(kind, lot.wreck.model, call.car.model) is :fits {
+      numbers.push(at + 1)
+    }
+  }
+
+  numbers
 }
 
 // Returns the last week in which the player crushed a part that would have answered this call.

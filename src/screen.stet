@@ -29,7 +29,7 @@ fn phone(game: Game) -> Text {
   calls = game.town.calls()
   if calls.is_empty() { return "The phone is quiet.\n" }
 
-  var rows: List<List<Text>> = [["CALL", "From", "Car", "Wants", "Offer", "Waits", "Your stock"]]
+  var rows: List<List<Text>> = [["CALL", "From", "Car", "Wants", "Offer", "Waits", "Leads"]]
   for call in calls {
     request = call.request
     rows.push([
@@ -37,18 +37,29 @@ fn phone(game: Game) -> Text {
       call.car.owner.cut(' ').1 else panic("an owner has two names"),
       car_name(game, call.car.model, call.car.year),
       request.kind.name,
-      dollars(price_for(call, [request.kind] + request.kind.components())),
+      dollars(full_offer(call)),
       if request.last_week == game.week { "no" } else { "{request.last_week - game.week} wk" },
-      stock_for(game, call),
+      best_leads(game, call),
     ])
   }
 
   columns(rows, "rlllr")
 }
 
-fn stock_for(game: Game, call: Call) -> Text {
+fn full_offer(call: Call) -> Int {
+  price_for(call, [call.request.kind] + call.request.kind.components())
+}
+
+fn best_leads(game: Game, call: Call) -> Text {
   fitting = leads.leads(game, call, :fits)
-  if not fitting.is_empty() { return "FITS {places(fitting)}" }
+  if fitting.first() is some(best) {
+    offer = leads.offer_for(game, call, best)
+    if offer < full_offer(call) { return "FITS {places([best])} for {dollars(offer)}" }
+    return "FITS {places(fitting)}"
+  }
+
+  lots = leads.fitting_lots(game, call).map(number => "{number}")
+  if not lots.is_empty() { return "on lot {lots.first_items(3).join(", ")}" }
   if last_crushed(game, call) is some(week) { return "crushed in {short_year(year_of(week))}" }
   untried = leads.leads(game, call, :unknown)
   if untried.is_empty() { "" } else { "try {places(untried)}" }

@@ -52,3 +52,13 @@ test "a player in debt is warned" {
 
   expect line_with(overview(game), "DEBT").contains("Raise $150 this week")
 }
+
+test "a call points to a lot that has its part, and warns that a robbed assembly fetches less" {
+  var game = Game(7)
+  expect line_with(overview(game), "Okoro").ends_with("door $317 2 wk on lot 3")
+  _ = game.bid(3, 250, :a)
+  expect line_with(overview(game), "Okoro").ends_with("FITS A")
+  _ = game.pull(:mirror, :top(:a))
+  expect line_with(overview(game), "Okoro").ends_with("FITS A for $231")
+  expect game.sell(2, :top(:a)).price == 231
+}
