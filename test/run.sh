@@ -10,3 +10,15 @@ set -eu
 "$PROGRAM" --seed 8 < /dev/null > other
 cmp first again
 if cmp -s first other; then echo "two seeds gave the same game"; exit 1; fi
+
+# A line of a megabyte is one mistake, and a long session is answered in full.
+{ head -c 1000000 /dev/zero | tr '\0' x; echo; yes look | head -n 5000; } > long
+"$PROGRAM" --seed 7 < long > out
+test "$(grep -c "isn't a command" out)" = 1
+test "$(grep -c 'Week 1 of 60' out)" = 5001
+
+# Commands that were kept in a file pick a game up where it stopped, as README.md says.
+touch moves
+printf 'bid 3 250\nsell 2\n' | { cat moves; tee -a moves; } | "$PROGRAM" --seed 7 > /dev/null
+printf 'next\n' | { cat moves; tee -a moves; } | "$PROGRAM" --seed 7 > resumed
+grep -qF '[$1,417, 12 hours left]' resumed
