@@ -72,10 +72,10 @@ pub fn ledger(game: Game) -> Text {
 }
 
 table reputation(cash: Int) -> Str {
-  ..=4999       => "The town remembers a heap of rust."
-  5000..=11999  => "You were handy, if one happened to drive the right car."
-  12000..=19999 => "Every mechanic in town knew your number."
-  20000..=25999 => "They say you could name a gearbox by its shadow."
+  ..=6999       => "The town remembers a heap of rust."
+  7000..=13999  => "You were handy, if one happened to drive the right car."
+  14000..=20999 => "Every mechanic in town knew your number."
+  21000..=26999 => "They say you could name a gearbox by its shadow."
   else          => "The makers themselves rang you to ask what fits what."
 }
 

@@ -2,7 +2,7 @@ Buy wrecks, sell their parts to the people who call, and end the lease rich.
 You work one week of each season, so the town ages a year in four turns.
 
   bid 2 250 [A]    Make your one sealed bid on lot 2. A win goes on stack A, or
-                   on the lowest. Rivals bid within a quarter of the guide.
+                   on a quiet one. Rivals bid within a quarter of the guide.
   sell 7 [A]       Sell caller 7 a part that's known to fit. Off a hull, that
                    takes as long as pulling it. Off the shelf, it takes no time.
   try 7 A          Try the part at A on caller 7's car.                     2 h
@@ -18,6 +18,9 @@ You work one week of each season, so the town ages a year in four turns.
 
 A to D are the tops of your stacks, and S1 to S10 are the shelf. A place in
 parentheses, like (A1), is buried: move what's on top before you touch it.
+
+A call's leads are what's known to FIT, or else a lot that has the part, or the
+year that you crushed one, or what's left to try. It waits 0 to 2 more weeks.
 
 "Eas G Nrh Dm" is a whole car, and a dot is a part that's ruined or gone:
   Engine $420, 4 h, carrying the alternator $130 and starter $110

@@ -61,7 +61,7 @@ fn perform(edit game: Game, command: Command) -> Text {
       game.retire()
       return "\n" + books.reckoning(game)
     }
-    :bid(lot, amount, stack) => bid(edit game, lot, amount, stack else lowest_stack(game))
+    :bid(lot, amount, stack) => bid(edit game, lot, amount, stack else spare_stack(game))
     :move(from, to) => {
       id = game.restack(from, to)
       paragraph("The crane swings the {wreck_name(game, id)} onto stack {to.letter}.")
@@ -104,9 +104,14 @@ fn wreck_name(game: Game, id: WreckId) -> Text {
   car_name(game, game.yard.wrecks[id].model, game.yard.wrecks[id].year)
 }
 
-fn lowest_stack(game: Game) -> Stack {
+// Chooses the lowest stack, but avoids burying what a caller is waiting for.
+fn spare_stack(game: Game) -> Stack {
+  wanted = game.town.calls().filter_map(call => leads.leads(game, call, :fits).first()?.wreck)
   with_room = Stack.all.filter(stack => game.yard.has_room(stack))
-  with_room.min_by(stack => game.yard.hulls(stack).size) else fail Refusal.yard_full
+  with_room.min_by(stack => {
+    hulls = game.yard.hulls(stack)
+    (hulls.any(id => wanted.has(id)), hulls.size)
+  }) else fail Refusal.yard_full
 }
 
 fn best_place(game: Game, number: Int) -> Place {

@@ -109,3 +109,14 @@ test "the help gives the real prices and hours" {
   expect text.contains("${rules.manual_price}, {rules.manual_hours} h")
   expect text.lines().all(line => line.size <= wording.page_width)
 }
+
+test "a new wreck goes on the lowest stack, unless a caller wants what's there" {
+  var game = Game(7)
+  expect reply(edit game, "bid 3 250").contains("stack A")  // Call 2 wants its door.
+  expect reply(edit game, "bid 1 430").contains("stack B")
+  expect reply(edit game, "bid 2 230").contains("stack C")
+  game.end_week()
+  expect leads.leads(game, game.call(2), :fits)[0].place == :top(:a)
+  expect reply(edit game, "bid 1 210").contains("stack D")
+  expect reply(edit game, "bid 2 230").contains("stack B")
+}
