@@ -2,8 +2,15 @@
 import cli
 import io
 import system
+import ./books
+import ./catalog { Catalog }
 import ./game { Game }
+import ./newspaper
+import ./notebook { Notebook }
 import ./session
+
+// What really fits only reaches the player through the notebook, a rumor or the final reckoning.
+claim never uses Catalog.fits except [Notebook.compare, newspaper.news, books.reckoning]
 
 // Run a car salvage yard, where parts secretly fit several models.
 data Options {

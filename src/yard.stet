@@ -137,6 +137,11 @@ pub type Yard {
     every i, sale in old @sales { @sales.get(i) == sale }
   }
 
+  // A wreck stays the model that it came as, so its parts always fit the same cars.
+  claim every pub method {
+    every id, wreck in old @wrecks { @wrecks[id].model == wreck.model }
+  }
+
   // Nothing comes off a hull that has another on top of it.
   claim every pub method {
     every id, wreck in old @wrecks {
