@@ -1,5 +1,4 @@
 // The stacks of hulls, the shelf, and what has become of every part that came through the gate.
-import arrays
 import ./catalog { ModelId }
 import ./parts { Kind, kind_count }
 import ./town { Fate }
@@ -289,8 +288,10 @@ pub fn Yard.crush(edit self, place: Place, per_tonne: Size, week: Int) -> Crushi
     week,
   }
 
-  @wrecks[id].spots =
-    arrays.map(wreck.spots, each_spot => if each_spot == spot { :scrapped } else { each_spot })
+  for edit each_spot in @wrecks[id].spots {
+    if each_spot == spot { each_spot = :scrapped }
+  }
+
   if place is :top(stack) | :level(stack, _) { _ = @stacks[Int(stack)].pop() }
   @crushings.push(crushing)
   crushing

@@ -12,6 +12,8 @@ fn whole_wreck() -> Wreck {
 
 // Returns a yard with this many wrecks in stack A.
 fn yard_with(count: Int) -> Yard {
+  require count <= stack_height
+
   var yard = Yard()
   for _ in 0..count { yard.receive(whole_wreck(), :a) }
   yard
