@@ -15,3 +15,21 @@
 4. A buried wreck can't be stripped until it's uncovered.
 5. My notebook never tells me something false, and nobody pays me for a part that doesn't fit.
 6. I never get more room, hours or cash than I have, and a command that's refused costs me nothing.
+
+## Other rules
+- Every car that leaves the road goes to that week's auction. A tied bid loses, and unsold lots go at
+  the end of the week.
+- The guide price only counts the aging cars of that very model, so young wrecks and swaps are bargains.
+- A part can only be sold once it's known to fit. A model's own parts always are.
+- A trial needs a part that isn't buried, and leaves it where it was. One whose answer is already
+  known is refused.
+- An assembly fits only if its components do. The notebook works that out, and follows chains of swaps.
+- A ruined part can't be pulled or sold, but the good components on it can. Nothing can be put back
+  on a hull or an assembly.
+- `sell` with no place takes the uncovered part that fetches most, and prefers the shelf in a tie.
+- `bid` with no stack takes the lowest that holds nothing a caller is waiting for, if there is one.
+- A car of 11 or older whose call goes unanswered may be scrapped, and come to auction without that part.
+- A model has a weak spot, which its owners ask for most. Its manual names it.
+- The rent can put the player in debt. Ending a week still in debt is eviction.
+- However a game ends, including by the end of input, all that's left is sold as scrap.
+- A seed is from 0 to 4,294,967,295. Commands ignore case, and a part can be named by its first letters.

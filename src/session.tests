@@ -120,3 +120,21 @@ test "a new wreck goes on the lowest stack, unless a caller wants what's there" 
   expect reply(edit game, "bid 1 210").contains("stack D")
   expect reply(edit game, "bid 2 230").contains("stack B")
 }
+
+test "README.md's first swap is found by a manual or by a trial" {
+  lesson = each(
+    ("manual zonda", "Corvane Zonda, a compact made '75-'83"),
+    ("try 4 a", "It fits! The Corvane Zonda's nose bolts straight onto the Corvane Flurry."),
+  )
+  converse(7, [
+    ("bid 3 250", "Sold! "),
+    ("sell 2", "Yuki Okoro pays $317 for the door with mirror"),
+    ("next", "\n== Week 2"),
+    ("notes nose", "You know of no such swaps yet."),
+    lesson,
+    ("sell 4", "Finn Pike pays $836 for the nose with radiator and headlamp"),
+    ("notes radiator", "radiator    Flurry = Zonda (45 cars)\n"),
+    ("help", "Buy wrecks"),
+    ("calls", "== Week 2"),
+  ])
+}
