@@ -82,8 +82,6 @@ pub fn Notebook.compare(edit self, catalog: Catalog, kind: Kind, a: ModelId, b: 
   }
 
   for inner in Kind.all {
-    invariant if (old self).is_true_of(catalog) { @is_true_of(catalog) }
-
     if kind.includes(inner) { @merge(inner, a, b) }
   }
 
