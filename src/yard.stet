@@ -19,6 +19,10 @@ pub type Slot = Int where 1 <= it <= shelf_size
 // Where the player points. Level 1 is on the ground, and a stack alone means its top hull.
 pub type Place = top(Stack) | level(Stack, Int) | shelf(Slot)
 
+pub spec fn Place.is_on(self, stack: Stack) -> Bool {
+  self is :top(named) | :level(named, _) and named == stack
+}
+
 pub Place is Shown {
   fn text(self) -> Text {
     match self {
@@ -111,6 +115,19 @@ pub type Yard {
     }
   }
 
+  // A hull is on a stack until it's crushed, and never after.
+  claim every crushing in @crushings { crushing.wreck < @wrecks.size }
+  claim every id in 0..@wrecks.size { @is_stacked(id) != @is_flattened(id) }
+  claim every pub method { (old @crushings).is_prefix_of(@crushings) }
+
+  // A stack only changes at its top, by one hull at a time.
+  claim every pub method {
+    every s in 0..stack_count {
+      is_same_or_topped((old @stacks)[s], @stacks[s])
+        or is_same_or_topped(@stacks[s], (old @stacks)[s])
+    }
+  }
+
   // No part is in two sales, whether alone or inside an assembly.
   claim every i, sale in @sales {
     every j, other in @sales {
@@ -151,6 +168,20 @@ pub type Yard {
       }
     }
   }
+
+spec fn is_same_or_topped(lower: [WreckId], higher: [WreckId]) -> Bool {
+  lower.is_prefix_of(higher) and higher.size <= lower.size + 1
+}
+
+spec fn Yard.is_stacked(self, id: Int) -> Bool {
+  any s in 0..stack_count {
+    any hull in @stacks[s] { hull == id }
+  }
+}
+
+spec fn Yard.is_flattened(self, id: Int) -> Bool {
+  any crushing in @crushings { crushing.is_hull and crushing.wreck == id }
+}
 
 spec fn Yard.is_buried(self, id: Int) -> Bool {
   any s in 0..stack_count {
@@ -198,13 +229,29 @@ pub fn Yard.reach(self, kind: Kind, place: Place) -> Piece {
 pub fn Yard.receive(edit self, take wreck: Wreck, stack: Stack) {
   proved require @has_room(stack)
 
+  // A new hull goes on top of the stack that was named.
+  claim @wrecks == old @wrecks + [old wreck]
+  claim @hulls(stack) == (old self).hulls(stack) + [(old @wrecks).size]
+  claim every other: Stack { other == stack or @hulls(other) == (old self).hulls(other) }
+
   @stacks[Int(stack)].push(@wrecks.size)
   @wrecks.push(wreck)
 }
 
 // Lifts the top hull of one stack onto another, and returns which wreck it is.
 pub fn Yard.restack(edit self, from: Stack, to: Stack) -> WreckId {
-  claim if fails { identical(self, old self) }
+  spec was = old self
+  claim succeeds == (from != to and was.hulls(from).size > 0 and was.hulls(to).size < 3)
+  claim if fails { identical(self, was) }
+  claim if succeeds {
+    @hulls(from) + [result] == was.hulls(from) and @hulls(to) == was.hulls(to) + [result]
+  }
+
+  claim every other: Stack {
+    other == from or other == to or @hulls(other) == was.hulls(other)
+  }
+
+  claim identical(@wrecks, was.wrecks) and identical(@crushings, was.crushings)
 
   id = @hulls(from).last() else fail Refusal.nothing_at(:top(from))
   if from == to { fail Refusal.same_stack }
@@ -218,6 +265,7 @@ pub fn Yard.restack(edit self, from: Stack, to: Stack) -> WreckId {
 pub fn Yard.pull(edit self, kind: Kind, place: Place) -> Slot {
   claim if fails { identical(self, old self) }
   claim if succeeds { (old self).shelved_in(result) is none }
+  claim @stacks == old @stacks
 
   piece = @reach(kind, place)
   wreck = @wrecks[piece.wreck]
@@ -248,6 +296,7 @@ pub fn Yard.sell(
 ) -> Sale {
   claim if fails { identical(self, old self) }
   claim if succeeds { @sales == old @sales + [result] and result.parts.has(kind) }
+  claim @stacks == old @stacks
 
   // The books list exactly the parts that left.
   claim if succeeds {
@@ -275,7 +324,17 @@ pub fn Wreck.scrap_value(self, spot: Spot, per_tonne: Size) -> Size {
 // Flattens the top hull of a stack, or what's in a slot.
 pub fn Yard.crush(edit self, place: Place, per_tonne: Size, week: Int) -> Crushing {
   claim if fails { identical(self, old self) }
-  claim if succeeds { result.price >= 0 }
+  claim if succeeds {
+    result.price >= 0 and @crushings == old @crushings + [result]
+  }
+
+  // The only hull that goes is the top one of the stack that was named.
+  claim if succeeds {
+    every stack: Stack {
+      gone: [WreckId] = if place.is_on(stack) { [result.wreck] } else { [] }
+      @hulls(stack) + gone == (old self).hulls(stack)
+    }
+  }
 
   (id, spot) = @uncovered(place)
   wreck = @wrecks[id]
