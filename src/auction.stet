@@ -13,6 +13,7 @@ pub type Lot {
   pub readonly is_open: Bool = true,
   rival_bid: Size,
 }
+  claim @wreck.is_untouched()
 
 // The other dealers only count today's callers for this very model. They know nothing of shared
 // parts and don't think ahead, which is where the player's bargains come from.

@@ -57,6 +57,18 @@ pub fn Wreck.parts_at(self, spot: Spot) -> List<Kind> {
   Kind.all.filter(kind => @spot(kind) == spot)
 }
 
+// Returns true if nothing has been pulled from it, sold or scrapped.
+pub spec fn Wreck.is_untouched(self) -> Bool {
+  every kind: Kind { @spot(kind) is :on_hull | :ruined }
+}
+
+// Returns true if these two parts, which are in the same spot, are one or are bolted together.
+spec fn Wreck.is_one_piece(self, a: Kind, b: Kind) -> Bool {
+  a == b or any outer: Kind {
+    outer.includes(a) and outer.includes(b) and @spot(outer) == @spot(a)
+  }
+}
+
 // Moves a part, and the components that are still on it.
 fn Wreck.relocate(edit self, kind: Kind, to: Spot) {
   spec was = old self
@@ -72,6 +84,17 @@ fn Wreck.relocate(edit self, kind: Kind, to: Spot) {
   from = @spot(kind)
   for inner in Kind.all {
     if kind.includes(inner) and @spot(inner) == from { @spots[Int(inner)] = to }
+  }
+}
+
+fn Wreck.scrap(edit self, spot: Spot) {
+  spec was = old self
+  claim every kind: Kind {
+    @spot(kind) == if was.spot(kind) == spot { :scrapped } else { was.spot(kind) }
+  }
+
+  for edit each_spot in @spots {
+    if each_spot == spot { each_spot = :scrapped }
   }
 }
 
@@ -119,6 +142,41 @@ pub type Yard {
   claim every crushing in @crushings { crushing.wreck < @wrecks.size }
   claim every id in 0..@wrecks.size { @is_stacked(id) != @is_flattened(id) }
   claim every pub method { (old @crushings).is_prefix_of(@crushings) }
+
+  // No part is left on a hull that has gone.
+  claim every id, wreck in @wrecks {
+    every kind: Kind {
+      if wreck.spot(kind) is :on_hull { @is_stacked(id) }
+    }
+  }
+
+  // A slot holds one piece: a part of one wreck, and any components that are still on it.
+  claim every id, wreck in @wrecks {
+    every other_id, other in @wrecks {
+      every kind: Kind {
+        every other_kind: Kind {
+          if wreck.spot(kind) is :shelved(_) and other.spot(other_kind) == wreck.spot(kind) {
+            id == other_id and wreck.is_one_piece(kind, other_kind)
+          }
+        }
+      }
+    }
+  }
+
+  // Nothing is put back on a hull or an assembly.
+  claim every pub method {
+    every id, wreck in old @wrecks {
+      every kind: Kind {
+        now = @wrecks[id].spot(kind)
+        (now is not :on_hull or wreck.spot(kind) is :on_hull)
+          and if kind.assembly is some(outer)
+              and now.is_in_stock()
+              and @wrecks[id].spot(outer) == now {
+                wreck.spot(outer) == wreck.spot(kind)
+              }
+      }
+    }
+  }
 
   // A stack only changes at its top, by one hull at a time.
   claim every pub method {
@@ -183,6 +241,15 @@ spec fn Yard.is_flattened(self, id: Int) -> Bool {
   any crushing in @crushings { crushing.is_hull and crushing.wreck == id }
 }
 
+// Returns true if these parts of one wreck have gone to a spot, and all others are where they were.
+spec fn Yard.has_moved(self, was: Yard, from: Int, parts: [Kind], to: Spot) -> Bool {
+  @wrecks.size == was.wrecks.size and every id, wreck in was.wrecks {
+    every kind: Kind {
+      @wrecks[id].spot(kind) == if id == from and parts.has(kind) { to } else { wreck.spot(kind) }
+    }
+  }
+}
+
 spec fn Yard.is_buried(self, id: Int) -> Bool {
   any s in 0..stack_count {
     any i in 0..@stacks[s].size - 1 { @stacks[s][i] == id }
@@ -227,7 +294,7 @@ pub fn Yard.reach(self, kind: Kind, place: Place) -> Piece {
 }
 
 pub fn Yard.receive(edit self, take wreck: Wreck, stack: Stack) {
-  proved require @has_room(stack)
+  proved require @has_room(stack), wreck.is_untouched()
 
   // A new hull goes on top of the stack that was named.
   claim @wrecks == old @wrecks + [old wreck]
@@ -266,6 +333,12 @@ pub fn Yard.pull(edit self, kind: Kind, place: Place) -> Slot {
   claim if fails { identical(self, old self) }
   claim if succeeds { (old self).shelved_in(result) is none }
   claim @stacks == old @stacks
+
+  // Just the piece that was named moves, and all of it ends up in the slot.
+  claim if succeeds {
+    (old self).reach(kind, place) returns piece
+      and @has_moved(old self, piece.wreck, piece.parts, :shelved(result))
+  }
 
   piece = @reach(kind, place)
   wreck = @wrecks[piece.wreck]
@@ -328,6 +401,15 @@ pub fn Yard.crush(edit self, place: Place, per_tonne: Size, week: Int) -> Crushi
     result.price >= 0 and @crushings == old @crushings + [result]
   }
 
+  // All that's at the place is scrapped and paid for, and nothing else.
+  claim if succeeds {
+    (old self).uncovered(place) returns (id, spot)
+      and result.wreck == id
+      and result.parts == (old @wrecks)[id].parts_at(spot)
+      and result.price == (old @wrecks)[id].scrap_value(spot, per_tonne)
+      and @has_moved(old self, id, result.parts, :scrapped)
+  }
+
   // The only hull that goes is the top one of the stack that was named.
   claim if succeeds {
     every stack: Stack {
@@ -347,10 +429,7 @@ pub fn Yard.crush(edit self, place: Place, per_tonne: Size, week: Int) -> Crushi
     week,
   }
 
-  for edit each_spot in @wrecks[id].spots {
-    if each_spot == spot { each_spot = :scrapped }
-  }
-
+  @wrecks[id].scrap(spot)
   if place is :top(stack) | :level(stack, _) { _ = @stacks[Int(stack)].pop() }
   @crushings.push(crushing)
   crushing
