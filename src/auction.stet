@@ -15,6 +15,9 @@ pub type Lot {
 }
   claim @wreck.is_untouched()
 
+  // Rivals bid within a quarter of the guide, as the help says.
+  claim 3 * @guide <= 4 * @rival_bid <= 5 * @guide
+
 // The other dealers only count today's callers for this very model. They know nothing of shared
 // parts and don't think ahead, which is where the player's bargains come from.
 pub fn Lot.appraise(
@@ -42,7 +45,10 @@ pub fn Lot.appraise(
   percent = 4 + customers / 3
   guide =
     wreck.scrap_value(:on_hull, per_tonne) + car.good_parts.sum(kind => kind.price) * percent / 100
-  Lot { owner: car.owner, wreck, guide, rival_bid: guide * rng.between(75, 125) / 100 }
+
+  // Rounding down would take the lowest bid just over a quarter from the guide.
+  rival_bid = max(guide * rng.between(75, 125) / 100, guide - guide / 4)
+  Lot { owner: car.owner, wreck, guide, rival_bid }
 }
 
 pub type Hammer = won(Wreck) | lost_to(Size)
@@ -52,6 +58,8 @@ pub fn Lot.bid(edit self, amount: Size) -> Hammer {
   claim not @is_open
   claim (result is :won(_)) == (amount > @rival_bid)
   claim if result is :won(wreck) { wreck.paid == amount }
+  claim if result is :lost_to(price) { price == @rival_bid }
+  claim identical(self, Lot { ..old self, is_open: false })
 
   @is_open = false
   if amount > @rival_bid { :won(Wreck { ..@wreck, paid: amount }) } else { :lost_to(@rival_bid) }

@@ -1,5 +1,7 @@
 import ./calendar { final_week }
 
+pub fn with_cars(take cars: List<Car>) -> Town { Town { cars } }
+
 test "cars only come from the showroom, and only leave as wrecks" (seed: u32) {
   var rng = random.new(seed)
   catalog = Catalog.generate(edit rng)
