@@ -2,7 +2,7 @@
 import random { Rng }
 import ./calendar { year_of }
 import ./catalog { Catalog }
-import ./parts { kind_count }
+import ./parts { Kind, kind_count }
 import ./town { Casualty, Town }
 import ./yard { Spot, Wreck }
 
@@ -18,6 +18,12 @@ pub type Lot {
   // Rivals bid within a quarter of the guide, as the help says.
   claim 3 * @guide <= 4 * @rival_bid <= 5 * @guide
 
+// Returns true if it's the wreck of this car, with just the parts that were still good.
+pub spec fn Lot.is_of(self, car: Casualty) -> Bool {
+  (@owner, @wreck.model, @wreck.year, @wreck.fate) == (car.owner, car.model, car.year, car.fate)
+    and every kind: Kind { (@wreck.spot(kind) is :on_hull) == car.good_parts.has(kind) }
+}
+
 // The other dealers only count today's callers for this very model. They know nothing of shared
 // parts and don't think ahead, which is where the player's bargains come from.
 pub fn Lot.appraise(
@@ -28,6 +34,16 @@ pub fn Lot.appraise(
   per_tonne: Size,
   edit rng: Rng,
 ) -> Lot {
+  claim result.is_open and result.is_of(car) and result.wreck.bought_week == week
+
+  // The guide is the scrap value, and a share of the parts' prices: 4%, and 1% more for every three
+  // cars of the model that are at least seven years old.
+  spec aging =
+    town.cars.count(other => other.model == car.model and other.year + 7 <= year_of(week))
+  claim result.guide
+    == result.wreck.scrap_value(:on_hull, per_tonne)
+      + car.good_parts.sum(kind => kind.price) * (4 + aging / 3) / 100
+
   var spots = [Spot.ruined; kind_count]
   for kind in car.good_parts { spots[Int(kind)] = :on_hull }
   shell_kilos = catalog.models[car.model].body.shell_kilos
