@@ -5,7 +5,7 @@ import ./calendar { final_week }
 import ./catalog { Catalog, ModelId }
 import ./notebook { Notebook }
 import ./parts { Kind }
-import ./town { Call, Town }
+import ./town { Call, Town, count_of }
 import ./yard { Crushing, Piece, Place, Sale, Slot, Stack, WreckId, Yard, shelf_size }
 
 pub const starting_cash = 1500
@@ -86,7 +86,22 @@ pub fn Game.new(seed: u32) -> Game {
   game
 }
 
+// Returns true if the lots are the cars that have left the road since the town was like this.
+spec fn Game.auctions_losses_of(self, was: Town) -> Bool {
+  @town.cars.size + @lots.size == was.cars.size + 4
+    and @lots.all(lot => lot.is_open)
+    and every model: ModelId {
+      every year: Int {
+        listed = @lots.count(lot => lot.wreck.model == model and lot.wreck.year == year)
+        bought = count_of(@town.cars, model, year) + listed - count_of(was.cars, model, year)
+        bought == 0 or (bought > 0 and year == calendar.year_of(@week))
+      }
+    }
+}
+
 fn Game.begin_week(edit self) {
+  claim @auctions_losses_of(old @town)
+
   @week += 1
   @hours = hours_per_week
 
@@ -101,6 +116,9 @@ fn Game.begin_week(edit self) {
 
 // The rent may put the player in debt, and then there's one week to get out of it.
 pub fn Game.end_week(edit self) {
+  // Every car that leaves the road goes to that week's auction.
+  claim if @week != old @week { @auctions_losses_of(old @town) }
+
   if @cash < 0 { return @close(:evicted) }
   @cash -= rent
   @rent_paid += rent

@@ -1,3 +1,11 @@
+// Returns a game whose cash will last the whole lease, with the gift entered as a rent rebate.
+pub fn with_gift(seed: u32, gift: Size) -> Game {
+  var game = Game(seed)
+  game.rent_paid -= gift
+  game.cash += gift
+  game
+}
+
 // Ends weeks until there's a lot to bid on, and buys it for a price that can't lose.
 fn Game.buy(edit self, stack: Stack) {
   while not @lots.any(lot => lot.is_open) { @end_week() }
@@ -51,9 +59,7 @@ test "a player who ends a week in debt is evicted" {
 }
 
 test "the lease ends after 60 weeks" {
-  var game = Game(1)
-  game.rent_paid -= 9000
-  game.cash += 9000
+  var game = with_gift(1, 9000)
   while game.stage is :trading { game.end_week() }
   expect (game.stage, game.week, game.cash) == (:lease_over, 60, 1500)
 }

@@ -1,3 +1,5 @@
+import ./game { with_gift }
+
 // Returns the line that has this text, with single spaces between its words.
 fn line_with(page: Str, text: Str) -> Text {
   line = page.lines().first_where(line => line.contains(text)) else return "no {text} in\n{page}"
@@ -61,4 +63,36 @@ test "a call points to a lot that has its part, and warns that a robbed assembly
   _ = game.pull(:mirror, :top(:a))
   expect line_with(overview(game), "Okoro").ends_with("FITS A for $231")
   expect game.sell(2, :top(:a)).price == 231
+}
+
+// Returns the words of each row of the table that has this heading.
+fn rows_under(page: Str, heading: Str) -> List<List<Str>> {
+  lines = page.lines()
+  at = lines.find_where(line => line.starts_with(heading)) else return []
+  rest = lines[at + 1..]
+  size = rest.find_where(line => line.is_empty() or line.starts_with("Room")) else rest.size
+  rest[..size].map(line => line.words().list())
+}
+
+test "every car that leaves the road is listed as a lot that takes a bid, however many there are" {
+  var game = with_gift(u32(each(0..3)), 9000), busiest = 0
+  while game.week < final_week {
+    var gone = game.town.cars.map(car => car_name(game, car.model, car.year))
+    game.end_week()
+    for car in game.town.cars[..game.town.cars.size - 4] {
+      gone.remove(gone.find(car_name(game, car.model, car.year)) else panic("it was in town"))
+    }
+
+    rows = rows_under(overview(game), "LOT")
+    expect rows.map(row => row[1..4].join(" ")).sorted() == gone.sorted()
+    for at, row in rows {
+      expect row[0] == "{at + 1}" and row.has(dollars(game.lots[at].guide))
+      expect game.bid(at + 1, 0, :a) is :lost_to(_)
+      expect rows_under(overview(game), "LOT") == rows[at + 1..]
+    }
+
+    busiest = max(busiest, rows.size)
+  }
+
+  expect busiest > 8
 }

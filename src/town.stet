@@ -93,11 +93,32 @@ pub fn Town.close_call(edit self, number: Int) {
   }
 }
 
+pub spec fn count_of(cars: [Car], model: ModelId, year: Int) -> Int {
+  cars.count(car => car.model == model and car.year == year)
+}
+
 // Brings the town up to this week, and returns the cars that it lost.
 pub fn Town.live_through(edit self, week: Int, catalog: Catalog, edit rng: Rng) -> List<Casualty> {
-  year = year_of(week)
+  // Each car either stays or is returned as a casualty, and the only others are the new ones.
+  claim @cars.size + result.size == (old @cars).size + 4
+  claim every model: ModelId {
+    every year: Int {
+      lost = result.count(car => car.model == model and car.year == year)
+      bought = count_of(@cars, model, year) + lost - count_of(old @cars, model, year)
+      bought == 0 or (bought > 0 and year == year_of(week))
+    }
+  }
+
+  this_year = year_of(week)
   var casualties = List<Casualty>(), survivors = List<Car>()
-  for car in @cars {
+  for at, car in @cars {
+    invariant every model: ModelId {
+      every year: Int {
+        lost = casualties.count(wreck => wreck.model == model and wreck.year == year)
+        count_of(survivors, model, year) + lost == count_of(@cars[..at], model, year)
+      }
+    }
+
     if draw_fate(car, week, edit rng) is some(fate) {
       casualties.push(write_off(car, fate, edit rng))
       continue
@@ -106,7 +127,7 @@ pub fn Town.live_through(edit self, week: Int, catalog: Catalog, edit rng: Rng) 
     var request = car.request
     if request is some(open) {
       if open.last_week < week { request = none }
-    } else if rng.below(1000) < breakdowns_per_thousand(year - car.year) {
+    } else if rng.below(1000) < breakdowns_per_thousand(this_year - car.year) {
       @requests_made += 1
       request = draw_request(@requests_made, catalog.models[car.model].weak_spot, week, edit rng)
     }
@@ -114,8 +135,9 @@ pub fn Town.live_through(edit self, week: Int, catalog: Catalog, edit rng: Rng) 
     survivors.push(Car { ..car, request })
   }
 
-  for _ in 0..new_cars_per_week { survivors.push(buy_new(catalog, year, edit rng)) }
-  @cars = survivors
+  var new_cars = List<Car>()
+  for _ in 0..new_cars_per_week { new_cars.push(buy_new(catalog, this_year, edit rng)) }
+  @cars = survivors + new_cars
   casualties
 }
 
