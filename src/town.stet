@@ -23,6 +23,17 @@ pub table Fate | title: Str {
 pub data Casualty { owner: Text, model: ModelId, year: Int, fate: Fate, good_parts: List<Kind> }
 
 pub type Town { pub readonly cars: List<Car> = [], requests_made: Int = 0 }
+  // A call's number names one car.
+  claim are_numbered_up_to(@cars, @requests_made)
+
+spec fn are_numbered_up_to(cars: [Car], last: Int) -> Bool {
+  every i, car in cars {
+    if car.request is some(request) {
+      request.number <= last
+        and every j, other in cars { i == j or other.request?.number != request.number }
+    }
+  }
+}
 
 const new_cars_per_week = 4
 const crashes_per_thousand = 6
@@ -65,6 +76,8 @@ pub fn Town.settle(catalog: Catalog, edit rng: Rng) -> Town {
 // Returns the open requests, oldest first.
 pub fn Town.calls(self) -> List<Call> {
   claim every call in result { @cars.has(call.car) and call.car.request == call.request }
+  claim result.size == @cars.count(car => car.request is not none)
+  claim every car in @cars { car.request is none or result.any(call => call.car == car) }
 
   var calls = List<Call>()
   for car in @cars {
@@ -85,8 +98,16 @@ pub fn Town.call(self, number: Int) -> Call? {
   Call { car, request: try car.request }
 }
 
+// Returns true if the same cars are in town, and every other call is still open.
+pub spec fn Town.has_only_closed(self, was: Town, number: Int) -> Bool {
+  @cars.size == was.cars.size and every at, car in was.cars {
+    @cars[at] == if car.request?.number == number { Car { ..car, request: none } } else { car }
+  }
+}
+
 pub fn Town.close_call(edit self, number: Int) {
   claim @call(number) is none
+  claim @has_only_closed(old self, number)
 
   for edit car in @cars {
     if car.request?.number == number { car.request = none }
@@ -116,6 +137,13 @@ pub fn Town.live_through(edit self, week: Int, catalog: Catalog, edit rng: Rng) 
       every year: Int {
         lost = casualties.count(wreck => wreck.model == model and wreck.year == year)
         count_of(survivors, model, year) + lost == count_of(@cars[..at], model, year)
+      }
+    }
+
+    invariant @requests_made >= old @requests_made and are_numbered_up_to(survivors, @requests_made)
+    invariant every kept in survivors {
+      if kept.request is some(request) {
+        every later in @cars[at..] { later.request?.number != request.number }
       }
     }
 

@@ -43,3 +43,34 @@ test "owners call most when their cars are about ten years old" {
   sorted = ages.values().sorted()
   expect sorted.size > 150 and sorted[0] >= 4 and 9 <= sorted[sorted.size / 2] <= 11
 }
+
+test "only a car of 11 or older is scrapped for want of a part, and it comes without that part" {
+  var rng = random.new(0)
+  catalog = Catalog.generate(edit rng)
+  (age, last_week, may_be_scrapped) = each((10, 0, false), (11, 0, true), (11, 1, false))
+  cars = List.filled_by(100, number => {
+    request = Request { number, kind: :gearbox, percent: 100, last_week }
+    Car { owner: "Ada Abbot", model: 0, year: 1985 - age, request }
+  })
+
+  var town = Town { cars, requests_made: 100 }
+  wrecks = town.live_through(1, catalog, edit rng)
+  expect (0 < wrecks.size < 50) == may_be_scrapped and wrecks.size < 50
+  expect wrecks.all(wreck => not wreck.good_parts.has(:gearbox))
+  expect wrecks.is_empty() or wrecks.any(wreck => wreck.good_parts.has(:engine))
+}
+
+test "owners ask most for their model's weak spot, and wait 0 to 2 more weeks" {
+  var rng = random.new(each(0..3))
+  catalog = Catalog.generate(edit rng)
+  var town = with_cars(List.filled(4000, Car { owner: "Ada Abbot", model: 3, year: 1975 }))
+  _ = town.live_through(1, catalog, edit rng)
+  requests = town.calls().map(call => call.request)
+  expect Set.of(requests.map(request => request.last_week)) == Set.of([1, 2, 3])
+
+  weak_spot = catalog.models[3].weak_spot
+  most = requests.count(request => request.kind == weak_spot)
+  for kind in Kind.all {
+    expect kind == weak_spot or 0 < 2 * requests.count(request => request.kind == kind) < most
+  }
+}
