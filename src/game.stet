@@ -244,12 +244,57 @@ pub fn Game.sell(edit self, number: Int, place: Place) -> Sale {
 // The outcome of a trial fitting, after which the part is back where it was.
 pub data Trial { kind: Kind, donor: ModelId, host: ModelId, fits: Bool }
 
+// A trial needs two hours, a part that isn't buried and an answer that isn't known yet.
+spec fn Game.can_try(self, kind: Kind, place: Place, host: ModelId) -> Bool {
+  @hours >= 2
+    and @yard.reach(kind, place) returns piece
+    and @notebook.verdict(kind, @yard.wrecks[piece.wreck].model, host) is :unknown
+}
+
+// Returns true if the part at a place was tried on this model, and the true answer was written
+// down. That took two hours and changed nothing else.
+spec fn Game.has_tried(
+  self,
+  was: Game,
+  kind: Kind,
+  place: Place,
+  host: ModelId,
+  trial: Trial,
+) -> Bool {
+  was.can_try(kind, place, host)
+    and was.yard.reach(kind, place) returns piece
+    and (trial.kind, trial.donor, trial.host) == (kind, was.yard.wrecks[piece.wreck].model, host)
+    and trial.fits == @catalog.shares(kind, trial.donor, host)
+    and @notebook.verdict(kind, trial.donor, host) is not :unknown
+    and identical(self, Game { ..was, notebook: @notebook, hours: was.hours - 2 })
+}
+
 pub fn Game.try_on_caller(edit self, number: Int, place: Place) -> Trial {
+  claim if succeeds {
+    (old @town).call(number) is some(call)
+      and @has_tried(old self, call.request.kind, place, call.car.model, result)
+  }
+
+  claim if (old @town).call(number) is some(call)
+      and (old self).can_try(call.request.kind, place, call.car.model) {
+    succeeds
+  }
+
   call = @call(number)
   @try_on(call.request.kind, place, call.car.model)
 }
 
 pub fn Game.try_on_hull(edit self, kind: Kind, place: Place, host: Stack) -> Trial {
+  // The part is tried on the top hull of the stack.
+  spec top = (old @yard).hulls(host).last()
+  claim if succeeds {
+    top is some(id) and @has_tried(old self, kind, place, (old @yard).wrecks[id].model, result)
+  }
+
+  claim if top is some(id) and (old self).can_try(kind, place, (old @yard).wrecks[id].model) {
+    succeeds
+  }
+
   (id, _) = @yard.uncovered(:top(host))
   @try_on(kind, place, @yard.wrecks[id].model)
 }

@@ -154,3 +154,15 @@ test "a manual is bought once, and not before its model is launched" {
   expect game.buy_manual(10) fails :manual_owned
   expect game.buy_manual(game.catalog.models.size - 1) fails :not_launched
 }
+
+test "a trial on a stack uses its top hull" {
+  (start, call, other) = game_with_secret()
+  var game = start
+  kind = call.request.kind
+  game.plant(other, :a)
+  for model in [other, other, call.car.model] { game.plant(model, :b) }
+  expect game.try_on_hull(kind, :top(:a), :c) fails :nothing_at(:top(:c))
+  expect game.try_on_hull(kind, :level(:b, 1), :b) fails :buried(:b, 1)
+  expect game.try_on_hull(kind, :top(:a), :b)
+    == Trial { kind, donor: other, host: call.car.model, fits: true }
+}

@@ -42,6 +42,10 @@ pub fn Notebook.verdict(self, kind: Kind, a: ModelId, b: ModelId) -> Verdict {
     }
   }
 
+  // A model's own parts are always known to fit, and what has been written down is known.
+  claim if a == b or @are_grouped(kind, a, b) { result is :fits }
+  claim if @misfits.has(Misfit { kind, a, b }) { result is not :unknown }
+
   if @are_grouped(kind, a, b) { return :fits }
 
   // An assembly can't fit if one of its components doesn't.
@@ -74,6 +78,7 @@ pub fn Notebook.matches(self, kind: Kind, model: ModelId) -> List<ModelId> {
 // Finds out whether a part of one model fits another, and writes the answer down.
 pub fn Notebook.compare(edit self, catalog: Catalog, kind: Kind, a: ModelId, b: ModelId) -> Bool {
   claim result == catalog.shares(kind, a, b)
+  claim @verdict(kind, a, b) is not :unknown
   claim if (old self).is_true_of(catalog) { @is_true_of(catalog) }
 
   if not catalog.fits(kind, a, b) {

@@ -272,6 +272,18 @@ pub fn Yard.shelved_in(self, slot: Slot) -> WreckId? {
 pub fn Yard.uncovered(self, place: Place) -> (WreckId, Spot) {
   claim if succeeds { result.0 < @wrecks.size and result.1.is_in_stock() }
   claim if succeeds and result.1 is :on_hull { not @is_buried(result.0) }
+  claim succeeds == match place {
+    :top(stack) => @hulls(stack).size > 0
+    :level(stack, level) => 0 < level == @hulls(stack).size
+    :shelf(slot) => @wrecks.any(wreck => wreck.spots.has(:shelved(slot)))
+  }
+
+  claim if succeeds {
+    match place {
+      :top(stack) | :level(stack, _) => @hulls(stack).last() == result.0 and result.1 is :on_hull
+      :shelf(slot) => result.1 == :shelved(slot) and @wrecks[result.0].spots.has(result.1)
+    }
+  }
 
   match place {
     :top(stack) => (@hulls(stack).last() else fail Refusal.nothing_at(place), :on_hull)
@@ -286,6 +298,19 @@ pub fn Yard.uncovered(self, place: Place) -> (WreckId, Spot) {
 }
 
 pub fn Yard.reach(self, kind: Kind, place: Place) -> Piece {
+  claim succeeds == (@uncovered(place) returns (id, spot) and @wrecks[id].spot(kind) == spot)
+  claim if succeeds {
+    @uncovered(place) == (result.wreck, result.spot) and result.kind == kind
+  }
+
+  claim if succeeds {
+    every part: Kind {
+      result.parts.has(part)
+        == ((part == kind or part.assembly == kind)
+          and @wrecks[result.wreck].spot(part) == result.spot)
+    }
+  }
+
   (id, spot) = @uncovered(place)
   wreck = @wrecks[id]
   if wreck.spot(kind) != spot { fail Refusal.no_such_part(kind, place) }
