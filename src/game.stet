@@ -6,7 +6,7 @@ import ./catalog { Catalog, ModelId }
 import ./notebook { Notebook }
 import ./parts { Kind }
 import ./town { Call, Town, count_of }
-import ./yard { Crushing, Piece, Place, Sale, Slot, Stack, WreckId, Yard, shelf_size }
+import ./yard { Crushing, Piece, Place, Sale, Slot, Stack, Wreck, WreckId, Yard, shelf_size }
 
 pub const starting_cash = 1500
 pub const rent = 150
@@ -152,6 +152,29 @@ fn Game.check_hours(self, hours: Int) {
 
 // Lots are numbered from 1. A wreck that's won is paid for and put on the stack at once.
 pub fn Game.bid(edit self, number: Int, amount: Size, stack: Stack) -> Hammer {
+  spec was = old self
+  claim succeeds
+    == (1 <= number <= was.lots.size
+      and was.lots[number - 1].is_open
+      and amount <= was.cash
+      and was.yard.hulls(stack).size < 3)
+
+  // The lot closes, so no car can be bought twice and have its parts sold again.
+  claim if succeeds {
+    @lots.size == was.lots.size and not @lots[number - 1].is_open
+  }
+
+  claim every at, lot in was.lots { at == number - 1 or identical(@lots[at], lot) }
+  claim if succeeds {
+    match result {
+      :won(wreck) => wreck == Wreck { ..was.lots[number - 1].wreck, paid: amount }
+        and @yard.wrecks == was.yard.wrecks + [wreck]
+        and @yard.hulls(stack) == was.yard.hulls(stack) + [was.yard.wrecks.size]
+        and (@cash, @hours) == (was.cash - amount, was.hours)
+      :lost_to(price) => price >= amount and identical(self, Game { ..was, lots: @lots })
+    }
+  }
+
   if not 1 <= number <= @lots.size { fail Refusal.no_such_lot(number) }
   if not @lots[number - 1].is_open { fail Refusal.lot_closed(number) }
   if amount > @cash { fail Refusal.short_of_cash(amount) }
@@ -167,6 +190,18 @@ pub fn Game.bid(edit self, number: Int, amount: Size, stack: Stack) -> Hammer {
 }
 
 pub fn Game.restack(edit self, from: Stack, to: Stack) -> WreckId {
+  spec was = old self
+  claim succeeds
+    == (was.hours >= 1
+      and from != to
+      and was.yard.hulls(from).size > 0
+      and was.yard.hulls(to).size < 3)
+  claim if succeeds {
+    @yard.hulls(from) + [result] == was.yard.hulls(from)
+      and @yard.hulls(to) == was.yard.hulls(to) + [result]
+      and identical(self, Game { ..was, yard: @yard, hours: was.hours - 1 })
+  }
+
   @check_hours(crane_hours)
   id = @yard.restack(from, to)
   @hours -= crane_hours
@@ -174,6 +209,14 @@ pub fn Game.restack(edit self, from: Stack, to: Stack) -> WreckId {
 }
 
 pub fn Game.pull(edit self, kind: Kind, place: Place) -> Slot {
+  spec was = old self
+  claim succeeds == (was.hours >= kind.hours and was.yard.can_pull(kind, place))
+  claim if succeeds {
+    was.yard.reach(kind, place) returns piece
+      and @yard.has_moved(was.yard, piece.wreck, piece.parts, :shelved(result))
+      and identical(self, Game { ..was, yard: @yard, hours: was.hours - kind.hours })
+  }
+
   _ = @yard.reach(kind, place)  // A missing part matters more to the player than missing hours.
   @check_hours(kind.hours)
   slot = @yard.pull(kind, place)
@@ -183,6 +226,16 @@ pub fn Game.pull(edit self, kind: Kind, place: Place) -> Slot {
 
 // Emptying a slot of the shelf takes no time.
 pub fn Game.crush(edit self, place: Place) -> Crushing {
+  spec was = old self
+  spec work = if place is :shelf(_) { 0 } else { 1 }
+  claim succeeds == (was.hours >= work and was.yard.uncovered(place) returns _)
+  claim if succeeds {
+    was.yard.uncovered(place) returns (id, spot)
+      and @cash == was.cash + was.yard.wrecks[id].scrap_value(spot, was.scrap_price)
+      and @yard.has_moved(was.yard, id, result.parts, :scrapped)
+      and @hours == was.hours - work
+  }
+
   hours = if place is :shelf(_) { 0 } else { crusher_hours }
   @check_hours(hours)
   crushing = @sell_for_scrap(place)
@@ -223,6 +276,25 @@ pub fn Game.sell(edit self, number: Int, place: Place) -> Sale {
 
   claim if succeeds {
     @town.call(number) is none and @cash == old @cash + result.price
+  }
+
+  // A part that's uncovered and known to fit can always be sold, if there's time to pull it.
+  spec was = old self
+  claim succeeds
+    == (was.town.call(number) is some(call)
+      and was.yard.reach(call.request.kind, place) returns piece
+      and was.notebook.verdict(piece.kind, was.yard.wrecks[piece.wreck].model, call.car.model)
+        is :fits
+      and (place is :shelf(_) or piece.kind.hours <= was.hours))
+
+  // What's sold is the piece at that place, at the caller's rate, and no other call is touched.
+  claim if succeeds {
+    was.town.call(number) is some(call)
+      and was.yard.reach(call.request.kind, place) returns piece
+      and (result.wreck, result.parts) == (piece.wreck, piece.parts)
+      and result.price == piece.parts.sum(kind => kind.price) * call.request.percent / 100
+      and @hours == was.hours - if place is :shelf(_) { 0 } else { piece.kind.hours }
+      and @town.has_only_closed(was.town, number)
   }
 
   call = @call(number)
@@ -317,6 +389,17 @@ pub fn Game.is_launched(self, model: ModelId) -> Bool {
 }
 
 pub fn Game.buy_manual(edit self, model: ModelId) {
+  spec was = old self
+  claim succeeds
+    == (was.is_launched(model)
+      and not was.notebook.manuals.has(model)
+      and was.cash >= 90
+      and was.hours >= 3)
+  claim if succeeds {
+    @notebook.manuals == was.notebook.manuals + [model]
+      and (@cash, @hours) == (was.cash - 90, was.hours - 3)
+  }
+
   if not @is_launched(model) { fail Refusal.not_launched }
   if @notebook.manuals.has(model) { fail Refusal.manual_owned }
   if manual_price > @cash { fail Refusal.short_of_cash(manual_price) }

@@ -242,7 +242,7 @@ spec fn Yard.is_flattened(self, id: Int) -> Bool {
 }
 
 // Returns true if these parts of one wreck have gone to a spot, and all others are where they were.
-spec fn Yard.has_moved(self, was: Yard, from: Int, parts: [Kind], to: Spot) -> Bool {
+pub spec fn Yard.has_moved(self, was: Yard, from: Int, parts: [Kind], to: Spot) -> Bool {
   @wrecks.size == was.wrecks.size and every id, wreck in was.wrecks {
     every kind: Kind {
       @wrecks[id].spot(kind) == if id == from and parts.has(kind) { to } else { wreck.spot(kind) }
@@ -353,9 +353,17 @@ pub fn Yard.restack(edit self, from: Stack, to: Stack) -> WreckId {
   id
 }
 
+pub spec fn Yard.can_pull(self, kind: Kind, place: Place) -> Bool {
+  @reach(kind, place) returns piece
+    and (place is not :shelf(_)
+      or (kind.assembly is some(outer) and @wrecks[piece.wreck].spot(outer) == piece.spot))
+    and any slot in 1..=10 { @shelved_in(slot) is none }
+}
+
 // Takes a part off a hull, or out of a shelved assembly, and returns the slot where it now is.
 pub fn Yard.pull(edit self, kind: Kind, place: Place) -> Slot {
   claim if fails { identical(self, old self) }
+  claim succeeds == (old self).can_pull(kind, place)
   claim if succeeds { (old self).shelved_in(result) is none }
   claim @stacks == old @stacks
 
@@ -394,6 +402,10 @@ pub fn Yard.sell(
 ) -> Sale {
   claim if fails { identical(self, old self) }
   claim if succeeds { @sales == old @sales + [result] and result.parts.has(kind) }
+  claim if (old self).reach(kind, place) returns piece {
+    succeeds and result == Sale { wreck: piece.wreck, parts: piece.parts, buyer, price, week }
+  }
+
   claim @stacks == old @stacks
 
   // The books list exactly the parts that left.
