@@ -77,6 +77,12 @@ pub type Game {
   // Only the rent can put the player in debt, and only a new week brings more hours.
   claim every pub method except [end_week] { @cash >= min(old @cash, 0) and @hours <= old @hours }
 
+  // No move digs out a buried hull and strips it too. Only closing the yard gets to the bottom.
+  claim every pub method { @stage is not :trading or @yard.spares_the_buried(old @yard) }
+
+  // However the game ends, all that's left is sold as scrap.
+  claim every pub method { @stage == old @stage or @yard.is_bare() }
+
 pub fn Game.new(seed: u32) -> Game {
   var rng = random.new(seed)
   catalog = Catalog.generate(edit rng)
@@ -116,8 +122,24 @@ fn Game.begin_week(edit self) {
 
 // The rent may put the player in debt, and then there's one week to get out of it.
 pub fn Game.end_week(edit self) {
+  spec was = old self
+  claim if was.cash < 0 {
+    @stage is :evicted and @week == was.week and @cash >= was.cash
+  } else if was.week == 60 {
+    @stage is :lease_over
+      and @week == 60
+      and @rent_paid == was.rent_paid + 150
+      and @cash >= was.cash - 150
+  } else {
+    (@stage, @week, @hours, @cash) == (was.stage, was.week + 1, 12, was.cash - 150)
+      and identical(@yard, was.yard)
+  }
+
+  claim @hours == 0 or @week == was.week + 1
+  claim identical(@notebook, was.notebook)
+
   // Every car that leaves the road goes to that week's auction.
-  claim if @week != old @week { @auctions_losses_of(old @town) }
+  claim if @week != was.week { @auctions_losses_of(was.town) }
 
   if @cash < 0 { return @close(:evicted) }
   @cash -= rent
@@ -129,15 +151,26 @@ pub fn Game.retire(edit self) { @close(:retired) }
 
 // Everything that's left goes to the crusher.
 fn Game.close(edit self, stage: Stage) {
-  claim @cash >= old @cash and @hours == 0
+  claim @cash >= old @cash and @hours == 0 and @stage == stage and @yard.is_bare()
 
-  for stack in Stack.all {
+  for at, stack in Stack.all {
+    invariant every done in Stack.all[..at] { @yard.hulls(done).is_empty() }
+
     while not @yard.hulls(stack).is_empty() {
+      invariant every done in Stack.all[..at] { @yard.hulls(done).is_empty() }
+
       _ = @sell_for_scrap(:top(stack)) catch _ { panic("a top hull can be crushed") }
     }
   }
 
-  for slot in 1..=shelf_size {
+  for slot in 1..shelf_size + 1 {
+    invariant every stack: Stack { @yard.hulls(stack).is_empty() }
+    invariant every wreck in @yard.wrecks {
+      every kind: Kind {
+        if wreck.spot(kind) is :shelved(full) { full >= slot }
+      }
+    }
+
     if @yard.shelved_in(slot) is none { continue }
     _ = @sell_for_scrap(:shelf(slot)) catch _ { panic("a full slot can be emptied") }
   }

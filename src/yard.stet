@@ -217,15 +217,23 @@ pub type Yard {
   }
 
   // Nothing comes off a hull that has another on top of it.
-  claim every pub method {
-    every id, wreck in old @wrecks {
-      if (old self).is_buried(id) {
-        every kind: Kind {
-          if wreck.spot(kind) is :on_hull { @wrecks[id].spot(kind) is :on_hull }
-        }
+  claim every pub method { @spares_the_buried(old self) }
+
+pub spec fn Yard.spares_the_buried(self, was: Yard) -> Bool {
+  every id, wreck in was.wrecks {
+    if was.is_buried(id) {
+      every kind: Kind {
+        if wreck.spot(kind) is :on_hull { id < @wrecks.size and @wrecks[id].spot(kind) is :on_hull }
       }
     }
   }
+}
+
+pub spec fn Yard.is_bare(self) -> Bool {
+  (every stack: Stack { @hulls(stack).is_empty() }) and every wreck in @wrecks {
+    every kind: Kind { not wreck.spot(kind).is_in_stock() }
+  }
+}
 
 spec fn is_same_or_topped(lower: [WreckId], higher: [WreckId]) -> Bool {
   lower.is_prefix_of(higher) and higher.size <= lower.size + 1
