@@ -6,7 +6,7 @@ import ./catalog { Catalog, ModelId }
 import ./notebook { Notebook }
 import ./parts { Kind }
 import ./town { Call, Town, count_of }
-import ./yard { Crushing, Piece, Place, Sale, Slot, Stack, Wreck, WreckId, Yard, shelf_size }
+import ./yard { Crushing, Piece, Place, Sale, Slot, Spot, Stack, Wreck, WreckId, Yard, shelf_size }
 
 pub const starting_cash = 1500
 pub const rent = 150
@@ -291,6 +291,15 @@ pub fn price_for(call: Call, parts: [Kind]) -> Size {
   parts.sum(kind => kind.price) * call.request.percent / 100
 }
 
+// What a caller pays for a wreck's part, with the components that are in the same spot, for claims.
+pub spec fn worth_to(call: Call, wreck: Wreck, spot: Spot) -> Int {
+  wanted = call.request.kind
+  parts = Kind.all.filter(
+    part => (part == wanted or part.assembly == wanted) and wreck.spot(part) == spot
+  )
+  parts.sum(part => part.price) * call.request.percent / 100
+}
+
 pub fn hours_to_sell(piece: Piece) -> Size {
   if piece.spot is :on_hull { piece.kind.hours } else { 0 }
 }
@@ -325,7 +334,7 @@ pub fn Game.sell(edit self, number: Int, place: Place) -> Sale {
     was.town.call(number) is some(call)
       and was.yard.reach(call.request.kind, place) returns piece
       and (result.wreck, result.parts) == (piece.wreck, piece.parts)
-      and result.price == piece.parts.sum(kind => kind.price) * call.request.percent / 100
+      and result.price == worth_to(call, was.yard.wrecks[piece.wreck], piece.spot)
       and @hours == was.hours - if place is :shelf(_) { 0 } else { piece.kind.hours }
       and @town.has_only_closed(was.town, number)
   }

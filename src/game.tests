@@ -74,7 +74,7 @@ test "closing the yard crushes all that's in it" {
 }
 
 // Puts a whole wreck of this model on a stack, for nothing.
-fn Game.plant(edit self, model: ModelId, stack: Stack) {
+pub fn plant(edit game: Game, model: ModelId, stack: Stack) {
   spots = [yard.Spot.on_hull; parts.kind_count]
   wreck = yard.Wreck {
     model,
@@ -86,7 +86,7 @@ fn Game.plant(edit self, model: ModelId, stack: Stack) {
     spots,
   }
 
-  @yard.receive(wreck, stack)
+  game.yard.receive(wreck, stack)
 }
 
 // Returns a game with a call that another model's part would answer, and that model.
@@ -107,8 +107,8 @@ test "a part from the caller's own model sells at once, and only once" {
   var game = Game(1)
   call = game.town.calls()[0]
   (number, kind) = (call.request.number, call.request.kind)
-  game.plant(call.car.model, :a)
-  game.plant(call.car.model, :b)
+  plant(edit game, call.car.model, :a)
+  plant(edit game, call.car.model, :b)
   expect game.try_on_caller(number, :top(:a)) fails :already_known(true)
 
   whole_price = kind.price + kind.components().sum(inner => inner.price)
@@ -120,12 +120,12 @@ test "a part from the caller's own model sells at once, and only once" {
 test "a part from another model sells after a trial fitting" {
   (start, call, other) = game_with_secret()
   var game = start
-  game.plant(other, :a)
+  plant(edit game, other, :a)
   expect game.sell(call.request.number, :top(:a)) fails :untried(_, _)
   if each(true, false) {
     expect game.try_on_caller(call.request.number, :top(:a)).fits
   } else {
-    game.plant(call.car.model, :b)
+    plant(edit game, call.car.model, :b)
     expect game.try_on_hull(call.request.kind, :top(:a), :b).fits
   }
 
@@ -141,7 +141,7 @@ test "a part that failed its trial is neither sold nor tried again" {
   call = game.town.calls()[0]
   var other = 0
   while game.catalog.fits(call.request.kind, other, call.car.model) { other += 1 }
-  game.plant(other, :a)
+  plant(edit game, other, :a)
   expect not game.try_on_caller(call.request.number, :top(:a)).fits
   expect game.try_on_caller(call.request.number, :top(:a)) fails :already_known(false)
   expect game.sell(call.request.number, :top(:a)) fails :already_known(false)
@@ -159,8 +159,8 @@ test "a trial on a stack uses its top hull" {
   (start, call, other) = game_with_secret()
   var game = start
   kind = call.request.kind
-  game.plant(other, :a)
-  for model in [other, other, call.car.model] { game.plant(model, :b) }
+  plant(edit game, other, :a)
+  for model in [other, other, call.car.model] { plant(edit game, model, :b) }
   expect game.try_on_hull(kind, :top(:a), :c) fails :nothing_at(:top(:c))
   expect game.try_on_hull(kind, :level(:b, 1), :b) fails :buried(:b, 1)
   expect game.try_on_hull(kind, :top(:a), :b)

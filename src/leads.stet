@@ -1,25 +1,59 @@
 // Matches the yard's stock with the town's needs, going only by what the notebook knows.
 import ./catalog { ModelId }
-import ./game { Game, price_for }
+import ./game { Game, price_for, worth_to }
 import ./notebook { Verdict }
 import ./parts { Kind }
 import ./town { Call }
-import ./yard { Place, Spot, Stack, Wreck, WreckId, shelf_size }
+import ./yard { Place, Slot, Spot, Stack, Wreck, WreckId, Yard, shelf_size }
 
 // A hull, or a slot of the shelf that has something in it.
 pub data Holding { place: Place, wreck: WreckId, spot: Spot, is_buried: Bool }
 
+spec fn Holding.is_in(self, yard: Yard) -> Bool {
+  if @is_buried {
+    not (yard.uncovered(@place) returns _)
+  } else {
+    yard.uncovered(@place) returns (id, spot) and (id, spot) == (@wreck, @spot)
+  }
+}
+
+// Returns true unless something that's uncovered at this place is missing from the list.
+spec fn is_listed(yard: Yard, place: Place, found: [Holding]) -> Bool {
+  if yard.uncovered(place) returns (id, spot) { is_among(id, spot, found) }
+}
+
+spec fn is_among(id: WreckId, spot: Spot, found: [Holding]) -> Bool {
+  any holding in found {
+    holding.wreck == id and holding.spot == spot and not holding.is_buried
+  }
+}
+
 // Lists the shelf, and then each stack from the top down.
 pub fn holdings(game: Game) -> List<Holding> {
+  claim every holding in result { holding.is_in(game.yard) }
+  claim every place: Place { is_listed(game.yard, place, result) }
+
   var found = List<Holding>()
-  for slot in 1..=shelf_size {
+  for slot in 1..shelf_size + 1 {
+    invariant every holding in found { holding.is_in(game.yard) }
+    invariant every done in 1..slot { is_listed(game.yard, :shelf(done), found) }
+
     wreck = game.yard.shelved_in(slot) else continue
     found.push(Holding { place: :shelf(slot), wreck, spot: :shelved(slot), is_buried: false })
   }
 
-  for stack in Stack.all {
+  for stacks_done, stack in Stack.all {
+    invariant every holding in found { holding.is_in(game.yard) }
+    invariant every slot: Slot { is_listed(game.yard, :shelf(slot), found) }
+    invariant every done in Stack.all[..stacks_done] { is_listed(game.yard, :top(done), found) }
+
     hulls = game.yard.hulls(stack)
     for at, wreck in reverse hulls {
+      invariant every holding in found { holding.is_in(game.yard) }
+      invariant every slot: Slot { is_listed(game.yard, :shelf(slot), found) }
+      invariant every done in Stack.all[..stacks_done] { is_listed(game.yard, :top(done), found) }
+      invariant at == hulls.size or is_listed(game.yard, :top(stack), found)
+
       is_buried = at < hulls.size - 1
       place: Place = if is_buried { :level(stack, at + 1) } else { :top(stack) }
       found.push(Holding { place, wreck, spot: :on_hull, is_buried })
@@ -29,9 +63,33 @@ pub fn holdings(game: Game) -> List<Holding> {
   found
 }
 
+// Returns true if a wreck has the part that a caller wants in this spot, with this verdict.
+spec fn answers(game: Game, call: Call, verdict: Verdict, id: WreckId, spot: Spot) -> Bool {
+  game.yard.wrecks.get(id) is some(wreck)
+    and wreck.spot(call.request.kind) == spot
+    and game.notebook.verdict(call.request.kind, wreck.model, call.car.model) == verdict
+}
+
+spec fn Holding.rank(self, game: Game, call: Call) -> (Bool, Int, Bool) {
+  offer = if game.yard.wrecks.get(@wreck) is some(wreck) { worth_to(call, wreck, @spot) } else { 0 }
+  (@is_buried, -offer, @spot is :on_hull)
+}
+
 // Returns where there's a part of the kind that a caller wants, with this verdict. The best offer
 // comes first, except that buried hulls come last, and the shelf wins a tie.
 pub fn leads(game: Game, call: Call, verdict: Verdict) -> List<Holding> {
+  claim every lead in result {
+    lead.is_in(game.yard) and answers(game, call, verdict, lead.wreck, lead.spot)
+  }
+
+  claim every place: Place {
+    if game.yard.uncovered(place) returns (wreck, spot) {
+      if answers(game, call, verdict, wreck, spot) { is_among(wreck, spot, result) }
+    }
+  }
+
+  claim every lead in result { result[0].rank(game, call) <= lead.rank(game, call) }
+
   kind = call.request.kind
   var found = holdings(game).filter(holding => {
     wreck = game.yard.wrecks[holding.wreck]
@@ -39,7 +97,9 @@ pub fn leads(game: Game, call: Call, verdict: Verdict) -> List<Holding> {
       and game.notebook.verdict(kind, wreck.model, call.car.model) == verdict
   })
 
-  found.sort_by(holding => (holding.is_buried, -offer_for(game, call, holding)))
+  found.sort_by(
+    holding => (holding.is_buried, -offer_for(game, call, holding), holding.spot is :on_hull)
+  )
 
   found
 }
@@ -47,6 +107,8 @@ pub fn leads(game: Game, call: Call, verdict: Verdict) -> List<Holding> {
 // Returns what the caller would pay for the part that's here, with the components that it still
 // has.
 pub fn offer_for(game: Game, call: Call, holding: Holding) -> Int {
+  claim result == worth_to(call, game.yard.wrecks[holding.wreck], holding.spot)
+
   parts = game.yard.wrecks[holding.wreck].parts_at(holding.spot)
   price_for(call, parts.filter(part => call.request.kind.includes(part)))
 }

@@ -9,6 +9,7 @@ import ./newspaper
 import ./parts { Kind }
 import ./reports
 import ./screen
+import ./town { Call }
 import ./wording { banner, car_name, dollars, in_prose, paragraph, piece_name }
 import ./yard { Place, Stack, WreckId, stack_height }
 
@@ -114,7 +115,32 @@ fn spare_stack(game: Game) -> Stack {
   }) else fail Refusal.yard_full
 }
 
+spec fn can_sell(game: Game, call: Call, place: Place) -> Bool {
+  game.yard.reach(call.request.kind, place) returns piece
+    and game.notebook.verdict(piece.kind, game.yard.wrecks[piece.wreck].model, call.car.model)
+      is :fits
+}
+
+spec fn offer_at(game: Game, call: Call, place: Place) -> Int {
+  if game.yard.reach(call.request.kind, place) returns piece {
+    rules.worth_to(call, game.yard.wrecks[piece.wreck], piece.spot)
+  } else {
+    0
+  }
+}
+
 fn best_place(game: Game, number: Int) -> Place {
+  // If any uncovered part is known to fit, it picks one. No other fetches more, and the shelf wins
+  // a tie.
+  claim every other: Place {
+    if game.town.call(number) is some(call) and can_sell(game, call, other) {
+      succeeds
+        and can_sell(game, call, result)
+        and (offer_at(game, call, result), result is :shelf(_))
+          >= (offer_at(game, call, other), other is :shelf(_))
+    }
+  }
+
   leads.leads(game, game.call(number), :fits).first()?.place
     else fail Refusal.nothing_fits(call: number)
 }

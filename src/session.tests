@@ -1,4 +1,5 @@
 import random { Rng }
+import ./game { plant }
 import ./yard { shelf_size }
 
 // Plays each line, and expects its answer to begin with the text beside it.
@@ -137,4 +138,26 @@ test "README.md's first swap is found by a manual or by a trial" {
     ("help", "Buy wrecks"),
     ("calls", "== Week 2"),
   ])
+}
+
+// Returns town 7, where call 2 offers $317 for a Zonda's door, with a whole Zonda on each of these.
+fn with_zondas_on(stacks: [Stack]) -> Game {
+  var game = Game(7)
+  for stack in stacks { plant(edit game, model_named(game, "zonda"), stack) }
+  game
+}
+
+test "sell with no place takes the uncovered part that fetches most, and the shelf's in a tie" {
+  (setup, wreck, price) = each(
+    ("pull mirror a", 1, 317),
+    ("pull mirror b", 0, 317),
+    ("pull door b", 1, 317),
+    ("pull mirror b, pull door b", 0, 317),
+    ("pull mirror a, move a b", 0, 231),
+    ("pull mirror b, move b a", 1, 231),
+  )
+  var game = with_zondas_on([:a, :b])
+  for line in setup.split(',') { _ = reply(edit game, line) }
+  _ = reply(edit game, "sell 2")
+  expect game.yard.sales.map(sale => (Int(sale.wreck), sale.price)) == [(wreck, price)]
 }
