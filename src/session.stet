@@ -107,7 +107,11 @@ fn wreck_name(game: Game, id: WreckId) -> Text {
 
 // Chooses the lowest stack, but avoids burying what a caller is waiting for.
 fn spare_stack(game: Game) -> Stack {
-  wanted = game.town.calls().filter_map(call => leads.leads(game, call, :fits).first()?.wreck)
+  claim if succeeds { game.yard.has_room(result) }
+  claim succeeds == Stack.all.any(stack => game.yard.has_room(stack))
+
+  fitting = game.town.calls().flat_map(call => leads.leads(game, call, :fits))
+  wanted = fitting.filter(lead => lead.spot is :on_hull).map(lead => lead.wreck)
   with_room = Stack.all.filter(stack => game.yard.has_room(stack))
   with_room.min_by(stack => {
     hulls = game.yard.hulls(stack)

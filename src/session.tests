@@ -161,3 +161,25 @@ test "sell with no place takes the uncovered part that fetches most, and the she
   _ = reply(edit game, "sell 2")
   expect game.yard.sales.map(sale => (Int(sale.wreck), sale.price)) == [(wreck, price)]
 }
+
+test "a hull whose wanted part is already on the shelf may be buried" {
+  var game = with_zondas_on([:a])
+  _ = reply(edit game, "pull door a")
+  for stack in [Stack.b, :b, :c, :c, :d, :d] { plant(edit game, model_named(game, "wren"), stack) }
+  expect reply(edit game, "bid 1 430").contains("stack A")
+}
+
+test "a wanted hull isn't buried just because another has the same part" {
+  var game = with_zondas_on([:a, :b])
+  for stack in [Stack.c, :c, :d, :d] { plant(edit game, model_named(game, "wren"), stack) }
+  expect reply(edit game, "bid 1 430").contains("stack C")
+}
+
+test "a wanted hull is buried only when there's no other room, and a full yard takes no bid" {
+  var game = with_zondas_on([:a, :a, :b])
+  for stack in [Stack.c, :c, :c, :d, :d, :d] { plant(edit game, model_named(game, "wren"), stack) }
+  expect reply(edit game, "bid 1 430").contains("stack B")
+  expect reply(edit game, "bid 2 250").contains("stack A")
+  plant(edit game, model_named(game, "wren"), :b)
+  expect reply(edit game, "bid 3 250") == "All your stacks are full. Crush something first.\n"
+}
