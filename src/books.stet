@@ -102,6 +102,9 @@ fn secrets(game: Game) -> (Int, Int) {
 }
 
 pub fn reckoning(game: Game) -> Text {
+  // It counts the swaps that are still secret, so it has to wait for the end.
+  proved require game.stage is not :trading
+
   var page = banner("The yard closes: {date_of(game.week)}") + paragraph(farewell(game)) + "\n"
   ranked = ranking(game)
   if ranked.size > 8 {

@@ -2,6 +2,7 @@
 import cli
 import io
 import system
+import ./auction { Lot }
 import ./books
 import ./catalog { Catalog }
 import ./game { Game }
@@ -11,6 +12,10 @@ import ./session
 
 // What really fits only reaches the player through the notebook, a rumor or the final reckoning.
 claim never uses Catalog.fits except [Notebook.compare, newspaper.news, books.reckoning]
+
+// The notebook only learns from a trial or a manual, and only a bid opens a rival's.
+claim never uses Notebook.compare except [Game.try_on_caller, Game.try_on_hull, Game.buy_manual]
+claim never uses Lot.bid except [Game.bid]
 
 // Run a car salvage yard, where parts secretly fit several models.
 data Options {

@@ -46,6 +46,10 @@ pub fn reply(edit game: Game, line: Str) -> Text {
 }
 
 fn perform(edit game: Game, command: Command) -> Text {
+  // A command that's refused costs nothing, and nor does looking something up.
+  claim if fails { identical(game, old game) }
+  claim if command is :look | :help | :books | :town(_) | :notes(_) { identical(game, old game) }
+
   outcome = match command {
     :look => return week_page(game)
     :help => return help.utf8_lossy()
