@@ -1,4 +1,6 @@
 import ./game { with_gift }
+import ./notebook { Verdict }
+import ./session { snapshots }
 
 // Returns the line that has this text, with single spaces between its words.
 fn line_with(page: Str, text: Str) -> Text {
@@ -95,4 +97,124 @@ test "every car that leaves the road is listed as a lot that takes a bid, howeve
   }
 
   expect busiest > 8
+}
+
+// Returns the letters that the help gives for a hull's good parts.
+fn letters_of(wreck: Wreck) -> List<Text> {
+  var text = ""
+  for at, letter in "Eas G Nrh Dm".bytes {
+    kind = Kind.all.first_where(kind => kind.name[0] == letter.lower_ascii())
+    is_gone = kind is some(part) and wreck.spot(part) is not :on_hull
+    text.push(if is_gone { '.' } else { letter })
+  }
+
+  text.words().map(word => Text(word))
+}
+
+test "the page shows every hull and slot as it is, and the room that's left" (seed: u32) {
+  set_time_limit(120s)
+  for game in snapshots(seed) {
+    page = overview(game)
+    var hulls = List<Text>(), room = List<Text>(), slots = List<Text>()
+    for stack in Stack.all {
+      ids = game.yard.hulls(stack)
+      room.push("{stack.letter} {3 - ids.size}")
+      for at, id in reverse ids {
+        wreck = game.yard.wrecks[id]
+        place: Text = if id == ids.last() { stack.letter } else { "({stack.letter}{at + 1})" }
+        hulls.push(
+          "{place} {car_name(game, wreck.model, wreck.year)} {letters_of(wreck).join(" ")}"
+        )
+      }
+    }
+
+    for slot in 1..=10 {
+      for wreck in game.yard.wrecks {
+        kind = Kind.all.first_where(kind => wreck.spot(kind) == :shelved(slot)) else continue
+        slots.push("S{slot} {car_name(game, wreck.model, wreck.year)} {kind.name}")
+      }
+    }
+
+    expect rows_under(page, "YARD").map(row => row[..8].join(" ")) == hulls
+    expect rows_under(page, "SHELF").map(row => row[..5].join(" ")) == slots
+    expect page.contains("Room on the stacks: {room.join(", ")}\n")
+    expect page.contains("Room on the shelf: {10 - slots.size}\n")
+  }
+}
+
+// Returns true if a wreck has the caller's part in this spot, and the notebook gives this verdict.
+fn has_part(game: Game, call: Call, wreck: Wreck, spot: Spot, verdict: Verdict) -> Bool {
+  wreck.spot(call.request.kind) == spot
+    and game.notebook.verdict(call.request.kind, wreck.model, call.car.model) == verdict
+}
+
+// Returns every place that has the caller's part, written as the page writes it.
+fn places_with(game: Game, call: Call, verdict: Verdict) -> List<Text> {
+  var found = List<Text>()
+  for id, wreck in game.yard.wrecks {
+    spot = wreck.spot(call.request.kind)
+    if not has_part(game, call, wreck, spot, verdict) { continue }
+    if spot is :shelved(slot) { found.push("S{slot}") }
+    for stack in Stack.all {
+      at = game.yard.hulls(stack).find(id) else continue
+      if spot is not :on_hull { continue }
+      is_top = at + 1 == game.yard.hulls(stack).size
+      found.push(if is_top { stack.letter } else { "({stack.letter}{at + 1})" })
+    }
+  }
+
+  found
+}
+
+// The leads are what's known to fit, or else a lot, the year of a crushing or what's left to try.
+fn check_leads(game: Game, call: Call, words: [Str]) {
+  (fitting, untried) = (places_with(game, call, :fits), places_with(game, call, :unknown))
+  lots = List.filled_by(game.lots.size, at => at + 1).filter(number => {
+    lot = game.lots[number - 1]
+    lot.is_open and has_part(game, call, lot.wreck, :on_hull, :fits)
+  })
+
+  crushings = game.yard.crushings.filter(crushing => {
+    crushing.parts.has(call.request.kind)
+      and has_part(game, call, game.yard.wrecks[crushing.wreck], :scrapped, :fits)
+  })
+
+  if not fitting.is_empty() {
+    expect words[0] == "FITS"
+    if words.has("for") { expect fitting.has(words[1]) } else { check_places(words[1..], fitting) }
+  } else if not lots.is_empty() {
+    expect words.join(" ") == "on lot {lots.first_items(3).map(number => "{number}").join(", ")}"
+  } else if crushings.last() is some(crushing) {
+    expect words.join(" ") == "crushed in {short_year(year_of(crushing.week))}"
+  } else if not untried.is_empty() {
+    expect words[0] == "try"
+    check_places(words[1..], untried)
+  } else {
+    expect words.is_empty()
+  }
+}
+
+// Up to three places are shown, and a plus says that there are more.
+fn check_places(shown: [Str], places: [Text]) {
+  expect shown.size == min(places.size, 3) and shown.all(word => places.has(word.trim_suffix("+")))
+  expect shown.any(word => word.ends_with("+")) == (places.size > 3)
+}
+
+test "the page shows every call, from its own car and with true leads" (seed: u32) {
+  set_time_limit(120s)
+  for game in snapshots(seed) {
+    rows = rows_under(overview(game), "CALL")
+    expect rows.size == game.town.cars.count(car => car.request is not none)
+    for car in game.town.cars {
+      request = car.request else continue
+      row = rows.first_where(row => row[0] == "{request.number}") else panic("the call is listed")
+      expect car.owner.ends_with(" {row[1]}") and row[5] == request.kind.name
+      expect row[2..5].join(" ") == car_name(game, car.model, car.year)
+
+      weeks = request.last_week - game.week
+      waits: List<Text> = if weeks == 0 { ["no"] } else { ["{weeks}", "wk"] }
+      expect row[7..7 + waits.size].join(" ") == waits.join(" ")
+      check_leads(game, Call { car, request }, row[7 + waits.size..])
+    }
+  }
 }

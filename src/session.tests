@@ -1,5 +1,5 @@
 import random { Rng }
-import ./game { plant }
+import ./game { plant, with_gift }
 import ./yard { shelf_size }
 
 // Plays each line, and expects its answer to begin with the text beside it.
@@ -71,6 +71,18 @@ fn random_line(game: Game, edit rng: Rng) -> Text {
     "next",
   ]
   if rng.below(5) == 0 { rarer[rng.below(rarer.size)] } else { lines[rng.below(lines.size)] }
+}
+
+// Returns a game as it stood at intervals in a busy spell of random play.
+pub fn snapshots(seed: u32) -> List<Game> {
+  var game = with_gift(seed, 30_000), rng = random.new(seed), games = List<Game>()
+  for _ in 0..12 {
+    for _ in 0..50 { _ = reply(edit game, random_line(game, edit rng)) }
+    games.push(game)
+    game.end_week()
+  }
+
+  games
 }
 
 // Every part that's in stock is somewhere that the player can see, and a slot holds one piece.
