@@ -1,3 +1,5 @@
+import ./session { snapshots }
+
 test "a model is found by its name, but not before its launch" {
   game = Game(1)
   for id, model in game.catalog.models {
@@ -47,5 +49,80 @@ test "the notes show a swap only once it's been learned" {
       expect fitting.contains(model.name) == is_known
       expect interchanges(game, [kind]).contains(model.name) == is_known
     }
+  }
+}
+
+// Returns the models that this text names, in the catalog's order.
+fn models_in(game: Game, text: Str) -> List<ModelId> {
+  cleaned = text.replace(",", " ").replace(";", " ")
+  named =
+    cleaned.words().filter_map(word => game.catalog.models.find_where(model => model.name == word))
+  named.sorted().map(id => ModelId(id))
+}
+
+test "a model's notes print all that's known of it, and nothing false" (seed: u32) {
+  set_time_limit(120s)
+  game = snapshots(seed).last() else panic("there are twelve")
+  ids = List.filled_by(game.catalog.models.size, id => ModelId(id))
+  for id in ids {
+    page = model_notes(game, id)
+    expect page.contains("thickest chapter") == game.notebook.manuals.has(id)
+
+    joined = page.replace("\n" + " ".repeat(14), " ")
+    lines = joined.lines().last_items(9)
+    for kind in Kind.all {
+      line = lines[Int(kind)]
+      (before, after) = line.cut_text(" not ")
+      (fitting, misfits) = (models_in(game, before), models_in(game, after else ""))
+      expect line.starts_with("  {kind.name} ") and before.contains("FITS") == (fitting.size > 0)
+      expect fitting.all(other => game.catalog.fits(kind, id, other))
+      expect misfits.all(other => not game.catalog.fits(kind, id, other))
+
+      expect fitting
+        == ids.filter(other => other != id and game.notebook.verdict(kind, id, other) is :fits)
+      expect misfits == ids.filter(other => {
+        game.notebook.verdict(kind, id, other) is :wont_fit
+          and game.town.cars.any(car => car.model == other)
+      })
+    }
+  }
+}
+
+test "the list of swaps prints each known family once, while it has cars in town" (seed: u32) {
+  set_time_limit(120s)
+  game = snapshots(seed).last() else panic("there are twelve")
+  ids = List.filled_by(game.catalog.models.size, id => ModelId(id))
+  for kind in Kind.all {
+    var expected = List<Text>()
+    for id in ids {
+      family = ids.filter(other => game.notebook.verdict(kind, id, other) is :fits)
+      cars = game.town.cars.count(car => family.has(car.model))
+      if family.size < 2 or cars == 0 { continue }
+      expect family.all(other => game.catalog.fits(kind, id, other))
+      models: List<Text> = family.map(other => game.catalog.models[other].name)
+      expected.push_unique("{models.join(" = ")} ({cars.with_noun("car")})")
+    }
+
+    printed = interchanges(game, [kind]).words().list().join(" ")
+    if expected.is_empty() {
+      expect printed.starts_with("You know of no such swaps yet.")
+    } else {
+      expect printed == "{kind.name} {expected.join(" ")}"
+    }
+  }
+}
+
+test "the census puts each age under its own heading" {
+  game = Game(7)
+  for id, model in game.catalog.models {
+    var counts = [0; 4]
+    for car in game.town.cars.filter(car => car.model == id) {
+      counts[[4, 9, 13].count(youngest => 1985 - car.year >= youngest)] += 1
+    }
+
+    page = census(game)
+    line = page.lines().first_where(line => line.starts_with("{model.title()} ")) else ""
+    printed = line.words().list().last_items(4).map(word => word.to_int() else 0)
+    expect printed == if counts.sum() == 0 { [] } else { counts.map(count => count) }
   }
 }
