@@ -1,4 +1,5 @@
 import ./players
+import ./session { reply }
 
 fn last_amount(line: Str) -> Int {
   word = line.words().last() else panic("a line has words")
@@ -24,4 +25,54 @@ test "a game in which nothing happened has a short reckoning" {
   page = reckoning(game)
   expect page.contains("You hand in the keys") and not page.contains("WRECK")
   expect page.contains("You made 0 sales") and page.contains("Your notebook holds 0 of")
+}
+
+// Returns the page's lines, with single spaces between their words.
+fn plain_lines(page: Str) -> List<Text> { page.lines().map(line => line.words().list().join(" ")) }
+
+test "the books and the reckoning tell the story of README.md's example" {
+  var game = Game(7)
+  for line in [
+    "bid 3 250", "sell 2", "manual zonda", "next", "sell 4", "pull gearbox a", "bid 1 201",
+  ] {
+    _ = reply(edit game, line)
+  }
+
+  expect plain_lines(ledger(game))[1..7] == [
+    "'79 Corvane Zonda '85 $250 $1,153 $0 $903 S1 A",
+    "'69 Halden Heron '85 $201 $0 $0 -$201 B",
+    "",
+    "LATEST SALES",
+    "Winter 1985: $317 for the '79 Corvane Zonda's door",
+    "Spring 1985: $836 for the '79 Corvane Zonda's nose, into someone's Flurry",
+  ]
+
+  game.retire()
+  page = reckoning(game)
+  expect page.contains("You made 2 sales, 1 of them to another model's owner.")
+  expect page.contains("Your notebook holds 17 of the makers' 207 swaps.")
+  expect not page.contains("longest wait")
+}
+
+test "a long career's pages pick out the latest sales, the best and worst buys and the longest wait" {
+  set_time_limit(120s)
+  game = players.play(1, :scholar)
+  (books, ending) = (plain_lines(ledger(game)), plain_lines(reckoning(game)))
+  buys = books.filter(line => line.starts_with("'"))
+  expect ending.filter(line => line.starts_with("'")) == buys.first_items(5) + buys.last_items(3)
+
+  sales = game.yard.sales
+  latest = books.filter(line => line.contains(": $")).map(line => line.cut_text(" for ").0)
+  expect latest.size == 8
+  for at, line in latest {
+    sale = sales[sales.size - 8 + at]
+    expect line == "{date_of(sale.week)}: {dollars(sale.price)}"
+  }
+
+  own = sales.count(sale => sale.buyer == game.yard.wrecks[sale.wreck].model)
+  expect ending.has(
+    "You made {sales.size} sales, {sales.size - own} of them to another model's owner."
+  )
+  wait = sales.map(sale => sale.week - game.yard.wrecks[sale.wreck].bought_week).max() else 0
+  expect ending.any(line => line.starts_with("Your longest wait, of {wait / 4} years"))
 }

@@ -427,6 +427,9 @@ fn Game.try_on(edit self, kind: Kind, place: Place, host: ModelId) -> Trial {
 }
 
 pub fn Game.is_launched(self, model: ModelId) -> Bool {
+  // A model is known from the first week of its first year.
+  claim result == (@week > 4 * (@catalog.models[model].first_year - 1985))
+
   @catalog.models[model].first_year <= calendar.year_of(@week)
 }
 

@@ -1,7 +1,7 @@
 import ./session { snapshots }
 
 test "a model is found by its name, but not before its launch" {
-  game = Game(1)
+  game = Game(each(1, 7))  // Town 7 has two launches in 1985.
   for id, model in game.catalog.models {
     expected: ModelId? = if model.first_year <= 1985 { id } else { none }
     expect find_model(game, model.name.lower_ascii()) == expected

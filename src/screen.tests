@@ -1,6 +1,6 @@
 import ./game { with_gift }
 import ./notebook { Verdict }
-import ./session { snapshots }
+import ./session { snapshots, with_zondas_on }
 
 // Returns the line that has this text, with single spaces between its words.
 fn line_with(page: Str, text: Str) -> Text {
@@ -217,4 +217,12 @@ test "the page shows every call, from its own car and with true leads" (seed: u3
       check_leads(game, Call { car, request }, row[7 + waits.size..])
     }
   }
+}
+
+test "a call's offer isn't marked down while a whole assembly is uncovered" {
+  var game = with_zondas_on([:a, :b])
+  _ = game.pull(:mirror, :top(:a))
+  expect line_with(overview(game), "Okoro").ends_with("$317 2 wk FITS B A")
+  _ = game.restack(:a, :b)
+  expect line_with(overview(game), "Okoro").ends_with("$317 2 wk FITS B for $231")
 }

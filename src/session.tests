@@ -153,7 +153,7 @@ test "README.md's first swap is found by a manual or by a trial" {
 }
 
 // Returns town 7, where call 2 offers $317 for a Zonda's door, with a whole Zonda on each of these.
-fn with_zondas_on(stacks: [Stack]) -> Game {
+pub fn with_zondas_on(stacks: [Stack]) -> Game {
   var game = Game(7)
   for stack in stacks { plant(edit game, model_named(game, "zonda"), stack) }
   game
