@@ -1,3 +1,4 @@
+import ./game { with_gift }
 import ./players
 import ./session { reply }
 
@@ -75,4 +76,17 @@ test "a long career's pages pick out the latest sales, the best and worst buys a
   )
   wait = sales.map(sale => sale.week - game.yard.wrecks[sale.wreck].bought_week).max() else 0
   expect ending.any(line => line.starts_with("Your longest wait, of {wait / 4} years"))
+}
+
+test "the town's last word goes by the cash that's left" {
+  (cash, words) = each(
+    (6999, "heap of rust"),
+    (7000, "handy"),
+    (14000, "Every mechanic"),
+    (21000, "its shadow"),
+    (27000, "makers themselves"),
+  )
+  var game = with_gift(1, cash + 60 * 150 - 1500)
+  while game.stage is :trading { game.end_week() }
+  expect game.cash == cash and farewell(game).contains(words)
 }

@@ -266,7 +266,7 @@ pub fn Game.crush(edit self, place: Place) -> Crushing {
     was.yard.uncovered(place) returns (id, spot)
       and @cash == was.cash + was.yard.wrecks[id].scrap_value(spot, was.scrap_price)
       and @yard.has_moved(was.yard, id, result.parts, :scrapped)
-      and @hours == was.hours - work
+      and (@hours, result.week) == (was.hours - work, was.week)
   }
 
   hours = if place is :shelf(_) { 0 } else { crusher_hours }

@@ -166,3 +166,33 @@ test "a trial on a stack uses its top hull" {
   expect game.try_on_hull(kind, :top(:a), :b)
     == Trial { kind, donor: other, host: call.car.model, fits: true }
 }
+
+test "each week's guides go by that week's town and scrap price, and rivals go by them" (
+  seed: u32,
+) {
+  var game = with_gift(seed, 9000)
+  while game.stage is :trading {
+    for at, lot in copy game.lots {
+      newest = 1985 + (game.week - 1) / 4 - 7
+      aging = game.town.cars.count(car => car.model == lot.wreck.model and car.year <= newest)
+      good = lot.wreck.parts_at(:on_hull)
+      scrap = (lot.wreck.shell_kilos + good.sum(kind => kind.kilos)) * game.scrap_price / 1000
+      expect lot.guide == scrap + good.sum(kind => kind.price) * (4 + aging / 3) / 100
+      expect game.bid(at + 1, 0, :a) is :lost_to(price)
+        and 4 * (price - lot.guide).abs() <= lot.guide
+    }
+
+    game.end_week()
+  }
+}
+
+test "an unanswered call stays open through its last week, and no longer" (seed: u32) {
+  var game = with_gift(seed, 9000)
+  while game.week < final_week {
+    calls = game.town.calls()
+    game.end_week()
+    for call in calls {
+      expect (game.town.call(call.request.number) == call) == (game.week <= call.request.last_week)
+    }
+  }
+}

@@ -226,3 +226,21 @@ test "a call's offer isn't marked down while a whole assembly is uncovered" {
   _ = game.restack(:a, :b)
   expect line_with(overview(game), "Okoro").ends_with("$317 2 wk FITS B for $231")
 }
+
+test "a wreck's market counts its own model's cars, and the others known to share a part" (
+  seed: u32,
+) {
+  set_time_limit(120s)
+  game = snapshots(seed).last() else panic("there are twelve")
+  for wreck in game.yard.wrecks {
+    own = game.town.cars.count(car => car.model == wreck.model)
+    takers = game.town.cars.count(car => {
+      car.model == wreck.model
+        or wreck.parts_at(:on_hull)
+          .any(kind => game.notebook.verdict(kind, wreck.model, car.model) is :fits)
+    })
+
+    expected = if takers == own { "{own}" } else { "{own} +{takers - own}" }
+    expect market(game, wreck, :on_hull).trim() == expected
+  }
+}

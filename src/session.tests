@@ -195,3 +195,51 @@ test "a wanted hull is buried only when there's no other room, and a full yard t
   plant(edit game, model_named(game, "wren"), :b)
   expect reply(edit game, "bid 3 250") == "All your stacks are full. Crush something first.\n"
 }
+
+test "try PART PLACE STACK tries that part on the top of that stack" {
+  var game = with_zondas_on([:a])
+  for name in ["breeze", "flurry"] { plant(edit game, model_named(game, name), :c) }
+  expect reply(edit game, "try nose a c")
+    .starts_with("It fits! The Corvane Zonda's nose bolts straight onto the Corvane Flurry.")
+  expect reply(edit game, "try door a c")
+    .starts_with("The Corvane Zonda's door won't go on the Corvane Flurry")
+  _ = reply(edit game, "move c d")
+  expect reply(edit game, "try door a c")
+    .starts_with("It fits! The Corvane Zonda's door bolts straight onto the Corvane Breeze.")
+}
+
+test "only a trial that fits says how to close the deal" {
+  var game = with_zondas_on([:b])
+  game.end_week()
+  expect reply(edit game, "try 4 b").contains("To close the deal: sell 4 B\n")
+  failed = reply(edit game, "try 5 b")
+  expect failed.contains("won't go on") and not failed.contains("sell")
+}
+
+test "a lost bid names the price to beat, and a tie loses" {
+  var game = Game(7)
+  :lost_to(price) = game.bid(3, 0, :a) else panic("a bid of nothing loses")
+  converse(7, [("bid 3 {price}", "Another dealer takes lot 3 for ${price}.\n[$1,500,")])
+  converse(7, [("bid 3 {price + 1}", "Sold! ")])
+}
+
+test "town MODEL lists that model's owners, and no others" {
+  var game = Game(7)
+  zonda = model_named(game, "zonda")
+  page = reply(edit game, "town zonda")
+  expect page.starts_with("Corvane Zonda: 43 cars in town\n")
+  words = page.words().list().join(" ")
+  expect game.town.cars.all(car => car.model != zonda or words.contains(car.owner))
+}
+
+test "a full shelf takes no more, and a bare hull is crushed without regret" {
+  var game = with_zondas_on([:a, :b])
+  for kind in Kind.all.reversed() {
+    _ = reply(edit game, "pull {kind.name} a")
+    game.end_week()
+  }
+
+  expect reply(edit game, "pull door b").contains("at S10.")
+  expect reply(edit game, "pull nose b").starts_with("The shelf is full.")
+  expect reply(edit game, "crush a").contains(", picked clean.")
+}
