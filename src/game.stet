@@ -77,6 +77,13 @@ pub type Game {
   // Only the rent can put the player in debt, and only a new week brings more hours.
   claim every pub method except [end_week] { @cash >= min(old @cash, 0) and @hours <= old @hours }
 
+  // The claims on `bid`, `sell` and `end_week` can't be bypassed by another move, even a new one.
+  claim every pub method except [bid] { @yard.wrecks.size == old @yard.wrecks.size }
+  claim every pub method except [bid, end_week] { identical(@lots, old @lots) }
+  claim every pub method except [sell] { @yard.sales == old @yard.sales }
+  claim every pub method except [sell, end_week] { identical(@town, old @town) }
+  claim every pub method except [end_week] { @week == old @week and @rent_paid == old @rent_paid }
+
   // No move digs out a buried hull and strips it too. Only closing the yard gets to the bottom.
   claim every pub method { @stage is not :trading or @yard.spares_the_buried(old @yard) }
 

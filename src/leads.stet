@@ -9,6 +9,7 @@ import ./yard { Place, Slot, Spot, Stack, Wreck, WreckId, Yard, shelf_size }
 // A hull, or a slot of the shelf that has something in it.
 pub data Holding { place: Place, wreck: WreckId, spot: Spot, is_buried: Bool }
 
+// Returns true if its place leads to it, or else can't be reached because it's buried.
 spec fn Holding.is_in(self, yard: Yard) -> Bool {
   if @is_buried {
     not (yard.uncovered(@place) returns _)
@@ -70,6 +71,7 @@ spec fn answers(game: Game, call: Call, verdict: Verdict, id: WreckId, spot: Spo
     and game.notebook.verdict(call.request.kind, wreck.model, call.car.model) == verdict
 }
 
+// The lead with the lowest rank is the best.
 spec fn Holding.rank(self, game: Game, call: Call) -> (Bool, Int, Bool) {
   offer = if game.yard.wrecks.get(@wreck) is some(wreck) { worth_to(call, wreck, @spot) } else { 0 }
   (@is_buried, -offer, @spot is :on_hull)
