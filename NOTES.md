@@ -19,15 +19,19 @@
 ## Other rules
 - Every car that leaves the road goes to that week's auction. A tied bid loses, and unsold lots go at
   the end of the week.
-- The guide price only counts the aging cars of that very model, so young wrecks and swaps are bargains.
+- The guide price is a wreck's scrap value and 4% of its good parts' prices, with 1% more for every three
+  cars of that very model that are 7 or older. So young wrecks and swaps are bargains.
+- Rivals bid within a quarter of the guide, even after rounding.
+- A new hull goes on top of its stack, only a top hull can be moved, and only the crusher removes one.
 - A part can only be sold once it's known to fit. A model's own parts always are.
-- A trial needs a part that isn't buried, and leaves it where it was. One whose answer is already
-  known is refused.
+- A trial needs a part that isn't buried, and leaves it where it was. On a stack, it's tried on the top
+  hull. One whose answer is already known is refused.
 - An assembly fits only if its components do. The notebook works that out, and follows chains of swaps.
 - A ruined part can't be pulled or sold, but the good components on it can. Nothing can be put back
   on a hull or an assembly.
 - `sell` with no place takes the uncovered part that fetches most, and prefers the shelf in a tie.
-- `bid` with no stack takes the lowest that holds nothing a caller is waiting for, if there is one.
+- `bid` with no stack takes the lowest that holds nothing a caller is waiting for, if there is one, or
+  else the lowest with room. Any part on a hull that's known to fit an open call counts, even a spare.
 - A car of 11 or older whose call goes unanswered may be scrapped, and come to auction without that part.
 - A model has a weak spot, which its owners ask for most. Its manual names it.
 - The rent can put the player in debt. Ending a week still in debt is eviction.

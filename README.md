@@ -30,20 +30,51 @@ each time, and leave by Ctrl-D, since `quit` would be replayed too:
     touch moves; { cat moves; tee -a moves; } | tmp/main --seed 7
 
 ## What's proved
+Parts
 - No part is in two sales, alone or inside an assembly. A sale lists exactly the parts that left, and
-  nothing that's sold, crushed or ruined comes back into stock.
+  nothing that's sold, crushed or ruined comes back into stock. A lot can't be bought twice.
+- Nothing is put back on a hull or an assembly, a shelf slot holds one piece, and no part is left on a
+  hull that has gone.
 - What fits what never changes during a game, and everything that's sold fits the buyer's model.
-- Every call on the list, and every buyer, is a car in town. A call is closed by its sale.
-- No part comes off a hull that has another on top of it.
-- When the notebook says that a part fits or won't fit, it's right.
-- No stack is over three high. Your hours stay between 0 and 12, and only a new week adds any.
-- Your cash matches the books, only the rent can put you in debt, and a refused move changes nothing.
+- When the notebook says that a part fits or won't fit, it's right. A trial uses the part that you
+  named, on the caller's car or the stack's top hull, and its answer is written down.
+
+Stacks
+- No part comes off a hull that has another on top of it, and no stack is over three high.
+- A new hull goes on top, only a top hull is moved, and a hull leaves only by being crushed.
+
+Calls and the auction
+- Every call on the list, and every buyer, is a car in town. Every car's request is on the list, under
+  a number of its own. A sale closes its own call, and no other.
+- `sell` with no place picks an uncovered part that's known to fit, if there is one. No other such part
+  fetches more, and the shelf wins a tie.
+- Each week has a lot for every car that left the road, counted by model and year.
+- A lot's guide counts the cars of its own model that are 7 or older, and no others. Rivals bid within
+  a quarter of it, and a tie goes to them.
+
+Cash and hours
+- A bid, a sale, a trial, a manual and the work of pulling, moving and crushing are each allowed exactly
+  when the rules say, and take their stated cash and hours. A caller pays their rate for what they get.
+- Your hours stay between 0 and 12, and only a new week adds any.
+- Your cash matches the books, and only the rent can put you in debt. Ending a week in debt is
+  eviction, and otherwise the lease ends after week 60. Closing the yard scraps all that's in it.
+- A command that's refused changes nothing, and nor does looking something up.
+
+The proofs begin once a line has been read as a command, and end before the answer is worded. They're
+about calls that return: indexes and arithmetic that aren't proved safe are checked at run time. They
+take the table of parts, a hull's scrap value and the calendar as given.
+
+The compiler also checks that only trials, manuals, the paper and the final reckoning ask what really
+fits, and that only a bid opens a rival's.
 
 ## What's only tested
-- That fair moves are allowed, at the right prices and hours, and that a shelf slot holds one piece.
-- That the notebook draws its conclusions from your trials, and that the rumors are true.
-- How the town ages, how commands are read, and all that's printed.
+- How a line is read, that each command makes the move it names, and all that's printed. In random
+  play, the calls, stacks, shelf and notes on the page are compared with the game.
+- Which stack `bid` picks when you name none. It's only proved to pick one with room, if there is one.
+- A hull's scrap value, the calendar, and that lots are appraised with that week's town and prices.
+- What a manual teaches, that the notebook draws its conclusions and keeps them, and that the rumors
+  are true.
+- How the town ages: who calls, for what and for how long, and which cars leave the road.
+- That the end of input closes the yard, and that a seed replays.
 - The balance: simple players show that crushing alone fails, and that learning swaps and keeping
   young wrecks pay.
-
-Indexes and arithmetic that aren't proved safe are checked at run time.
