@@ -243,3 +243,15 @@ test "a full shelf takes no more, and a bare hull is crushed without regret" {
   expect reply(edit game, "pull nose b").starts_with("The shelf is full.")
   expect reply(edit game, "crush a").contains(", picked clean.")
 }
+
+test "a part that's been sold isn't sold again when its buyer's car comes to auction" {
+  converse(558, [
+    ("bid 1 198", "Sold! Ivo Okoro's '69 Okuda Onyx"),
+    ("sell 1", "Sue Haas pays $611 for the gearbox"),
+    ("crush a", "CRUNCH."),
+    ("next", "\n== Week 2"),
+    ("next", "\n== Week 3"),
+    ("bid 1 242", "Sold! Sue Haas's '69 Okuda Onyx"),
+    ("sell 2 a", "There's no good gearbox at A.\n"),
+  ])
+}
