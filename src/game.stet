@@ -5,7 +5,7 @@ import ./calendar { final_week }
 import ./catalog { Catalog, ModelId }
 import ./notebook { Notebook }
 import ./parts { Kind }
-import ./town { Call, Town, count_of }
+import ./town { Call, Town, count_of, count_served }
 import ./yard { Crushing, Piece, Place, Sale, Slot, Spot, Stack, Wreck, WreckId, Yard, shelf_size }
 
 pub const starting_cash = 1500
@@ -112,8 +112,22 @@ spec fn Game.auctions_losses_of(self, was: Town) -> Bool {
     }
 }
 
+// Returns true if each part that had been sold is still in its buyer's car, or is ruined on that
+// car's lot.
+spec fn Game.auctions_nothing_sold_to(self, was: Town) -> Bool {
+  every owner: Text, model: ModelId, year: Int, kind: Kind {
+    ruined = @lots.count(lot => {
+      (lot.owner, lot.wreck.model, lot.wreck.year) == (owner, model, year)
+        and lot.wreck.spot(kind) is :ruined
+    })
+
+    count_served(was.cars, owner, model, year, kind)
+      <= count_served(@town.cars, owner, model, year, kind) + ruined
+  }
+}
+
 fn Game.begin_week(edit self) {
-  claim @auctions_losses_of(old @town)
+  claim @auctions_losses_of(old @town) and @auctions_nothing_sold_to(old @town)
 
   @week += 1
   @hours = hours_per_week
@@ -147,6 +161,9 @@ pub fn Game.end_week(edit self) {
 
   // Every car that leaves the road goes to that week's auction.
   claim if @week != was.week { @auctions_losses_of(was.town) }
+
+  // A part that's been sold can't be bought back with its buyer's car, and sold again.
+  claim if @week != was.week { @auctions_nothing_sold_to(was.town) }
 
   if @cash < 0 { return @close(:evicted) }
   @cash -= rent
@@ -343,7 +360,7 @@ pub fn Game.sell(edit self, number: Int, place: Place) -> Sale {
       and (result.wreck, result.parts) == (piece.wreck, piece.parts)
       and result.price == worth_to(call, was.yard.wrecks[piece.wreck], piece.spot)
       and @hours == was.hours - if place is :shelf(_) { 0 } else { piece.kind.hours }
-      and @town.has_only_closed(was.town, number)
+      and @town.has_only_served(was.town, number, result.parts)
   }
 
   call = @call(number)
@@ -356,7 +373,7 @@ pub fn Game.sell(edit self, number: Int, place: Place) -> Sale {
 
   @check_hours(hours_to_sell(piece))
   sale = @yard.sell(piece.kind, place, call.car.model, price_for(call, piece.parts), @week)
-  @town.close_call(number)
+  @town.serve(number, sale.parts)
   @hours -= hours_to_sell(piece)
   @cash += sale.price
   sale

@@ -8,7 +8,13 @@ import ./parts { Kind, kind_count }
 pub data Request { number: Int, kind: Kind, percent: Int, last_week: Int }
 
 // A request is kept in its car, so it can't outlast the car or come from nowhere.
-pub data Car { owner: Text, model: ModelId, year: Int, request: Request? = none }
+pub data Car {
+  owner: Text,
+  model: ModelId,
+  year: Int,
+  request: Request? = none,
+  yard_parts: List<Kind> = [],  // The parts that it has had from the player.
+}
 
 pub data Call { car: Car, request: Request }
 
@@ -98,24 +104,56 @@ pub fn Town.call(self, number: Int) -> Call? {
   Call { car, request: try car.request }
 }
 
-// Returns true if the same cars are in town, and every other call is still open.
-pub spec fn Town.has_only_closed(self, was: Town, number: Int) -> Bool {
+// Returns true if this call is closed and its car has these parts, and nothing else has changed.
+pub spec fn Town.has_only_served(self, was: Town, number: Int, parts: [Kind]) -> Bool {
   @cars.size == was.cars.size and every at, car in was.cars {
-    @cars[at] == if car.request?.number == number { Car { ..car, request: none } } else { car }
+    if car.request?.number == number {
+      @cars[at] == Car { ..car, request: none, yard_parts: @cars[at].yard_parts }
+        and @cars[at].yard_parts == car.yard_parts + parts
+    } else {
+      @cars[at] == car
+    }
   }
 }
 
-pub fn Town.close_call(edit self, number: Int) {
+// Puts the parts in the caller's car, and closes the call.
+pub fn Town.serve(edit self, number: Int, parts: [Kind]) {
   claim @call(number) is none
-  claim @has_only_closed(old self, number)
+  claim @has_only_served(old self, number, parts)
 
   for edit car in @cars {
-    if car.request?.number == number { car.request = none }
+    if car.request?.number == number {
+      car.request = none
+      car.yard_parts.extend(parts)
+    }
   }
 }
 
 pub spec fn count_of(cars: [Car], model: ModelId, year: Int) -> Int {
   cars.count(car => car.model == model and car.year == year)
+}
+
+// Counts an owner's cars of a model and year that have had this part from the player.
+pub spec fn count_served(cars: [Car], owner: Str, model: ModelId, year: Int, kind: Kind) -> Int {
+  cars.count(
+    car => (car.owner, car.model, car.year) == (owner, model, year) and car.yard_parts.has(kind)
+  )
+}
+
+// Counts an owner's wrecks of a model and year on which this part is ruined.
+spec fn count_ruined(cars: [Casualty], owner: Str, model: ModelId, year: Int, kind: Kind) -> Int {
+  cars.count(
+    car => (car.owner, car.model, car.year) == (owner, model, year) and not car.good_parts.has(kind)
+  )
+}
+
+// Returns true if each part that the player had sold is still in its car, or ruined on its wreck.
+spec fn keeps_sold_parts(was: [Car], cars: [Car], wrecks: [Casualty]) -> Bool {
+  every owner: Text, model: ModelId, year: Int, kind: Kind {
+    count_served(was, owner, model, year, kind)
+      <= count_served(cars, owner, model, year, kind)
+        + count_ruined(wrecks, owner, model, year, kind)
+  }
 }
 
 // Brings the town up to this week, and returns the cars that it lost.
@@ -130,6 +168,8 @@ pub fn Town.live_through(edit self, week: Int, catalog: Catalog, edit rng: Rng) 
     }
   }
 
+  claim keeps_sold_parts(old @cars, @cars, result)
+
   this_year = year_of(week)
   var casualties = List<Casualty>(), survivors = List<Car>()
   for at, car in @cars {
@@ -140,6 +180,7 @@ pub fn Town.live_through(edit self, week: Int, catalog: Catalog, edit rng: Rng) 
       }
     }
 
+    invariant keeps_sold_parts(@cars[..at], survivors, casualties)
     invariant @requests_made >= old @requests_made and are_numbered_up_to(survivors, @requests_made)
     invariant every kept in survivors {
       if kept.request is some(request) {
@@ -190,6 +231,9 @@ fn draw_fate(car: Car, week: Int, edit rng: Rng) -> Fate? {
 fn write_off(car: Car, fate: Fate, edit rng: Rng) -> Casualty {
   // The part that its owner was asking for is never among the good ones.
   claim if car.request is some(request) { not result.good_parts.has(request.kind) }
+
+  // Nor is one that the player sold them, since a part can be sold only once.
+  claim every kind in car.yard_parts { not result.good_parts.has(kind) }
 
   var good_parts = List<Kind>()
   for kind in Kind.all {
