@@ -1,6 +1,9 @@
 # Notes
 
 ## Open questions about the spec
+- **Can a sold part be bought back?** Most callers' cars come to auction within a few years. The spec
+  says that a part is sold only once, so here the parts that a car had from the player are ruined on
+  its wreck. If the spec only meant once for each purchase, they could be as good as any others.
 - **How fast does the calendar run?** The spec has weekly turns and a payoff ten years on, which would
   be 520 turns. Here the player works one week of each season, so ten years take 40 turns.
 - **How does a game end?** The spec doesn't say. Here the lease runs out after 15 years, or sooner if
@@ -9,7 +12,7 @@
   seed and the same commands replay a game exactly.
 
 ## Rules that must always hold
-1. A part is sold only once, whether alone or inside an assembly.
+1. A part is sold only once, whether alone or inside an assembly, even if I buy its buyer's wreck.
 2. Whether a part fits a model never changes during a game.
 3. Every request comes from a car that exists in town.
 4. A buried wreck can't be stripped until it's uncovered.

@@ -33,6 +33,7 @@ each time, and leave by Ctrl-D, since `quit` would be replayed too:
 Parts
 - No part is in two sales, alone or inside an assembly. A sale lists exactly the parts that left, and
   nothing that's sold, crushed or ruined comes back into stock. A lot can't be bought twice.
+- When a buyer's car comes to auction, the parts that you sold them are ruined.
 - Nothing is put back on a hull or an assembly, a shelf slot holds one piece, and no part is left on a
   hull that has gone.
 - What fits what never changes during a game, and everything that's sold fits the buyer's model.

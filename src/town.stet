@@ -237,9 +237,8 @@ fn write_off(car: Car, fate: Fate, edit rng: Rng) -> Casualty {
 
   var good_parts = List<Kind>()
   for kind in Kind.all {
-    if car.request?.kind != kind and rng.below(100) >= ruin_percent(fate, kind) {
-      good_parts.push(kind)
-    }
+    is_ruined = car.request?.kind == kind or rng.below(100) < ruin_percent(fate, kind)
+    if not is_ruined and not car.yard_parts.has(kind) { good_parts.push(kind) }
   }
 
   Casualty { owner: car.owner, model: car.model, year: car.year, fate, good_parts }
