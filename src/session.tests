@@ -255,3 +255,17 @@ test "a part that's been sold isn't sold again when its buyer's car comes to auc
     ("sell 2 a", "There's no good gearbox at A.\n"),
   ])
 }
+
+test "the notes show a swap between models that have no cars in town" {
+  converse(6, [
+    ("manual robin", "Halden Robin, a wagon made '85-now, with 0 in town"),
+    ("notes engine", "engine      Heron = Robin (0 cars)\n"),
+  ])
+}
+
+test "the notes show a failed trial of a part from the town's last car of its model" {
+  var game = Game(3)
+  expect reply(edit game, "bid 4 253").contains("Corvane Vortex is yours")
+  expect reply(edit game, "try 1 a").contains("engine won't go on the Halden Swift")
+  expect reply(edit game, "notes swift").contains("engine      not Vortex\n")
+}
