@@ -1,3 +1,5 @@
+import random
+import ./game { with_gift }
 import ./session { snapshots }
 
 test "a model is found by its name, but not before its launch" {
@@ -80,15 +82,12 @@ test "a model's notes print all that's known of it, and nothing false" (seed: u3
 
       expect fitting
         == ids.filter(other => other != id and game.notebook.verdict(kind, id, other) is :fits)
-      expect misfits == ids.filter(other => {
-        game.notebook.verdict(kind, id, other) is :wont_fit
-          and game.town.cars.any(car => car.model == other)
-      })
+      expect misfits == ids.filter(other => game.notebook.verdict(kind, id, other) is :wont_fit)
     }
   }
 }
 
-test "the list of swaps prints each known family once, while it has cars in town" (seed: u32) {
+test "the list of swaps prints each known family once" (seed: u32) {
   set_time_limit(120s)
   game = snapshots(seed).last() else panic("there are twelve")
   ids = List.filled_by(game.catalog.models.size, id => ModelId(id))
@@ -97,7 +96,7 @@ test "the list of swaps prints each known family once, while it has cars in town
     for id in ids {
       family = ids.filter(other => game.notebook.verdict(kind, id, other) is :fits)
       cars = game.town.cars.count(car => family.has(car.model))
-      if family.size < 2 or cars == 0 { continue }
+      if family.size < 2 { continue }
       expect family.all(other => game.catalog.fits(kind, id, other))
       models: List<Text> = family.map(other => game.catalog.models[other].name)
       expected.push_unique("{models.join(" = ")} ({cars.with_noun("car")})")
@@ -110,6 +109,41 @@ test "the list of swaps prints each known family once, while it has cars in town
       expect printed == "{kind.name} {expected.join(" ")}"
     }
   }
+}
+
+// Returns each model that the notes name, with the page and the part that it's under.
+fn facts_in_notes(game: Game) -> Set<Text> {
+  var facts = Set<Text>()
+  for kind in Kind.all {
+    for other in models_in(game, interchanges(game, [kind])) { facts.add("{kind.name}: {other}") }
+  }
+
+  for id in game.notebook.manuals {
+    lines =
+      model_notes(game, id).replace("\n" + " ".repeat(14), " ").lines().map(line => Text(line))
+    for at, line in lines.last_items(9) {
+      for other in models_in(game, line) { facts.add("{id}'s {Kind.all[at].name}: {other}") }
+    }
+  }
+
+  facts
+}
+
+test "nothing drops out of the notes, however the town changes" (seed: u32) {
+  set_time_limit(120s)
+  var game = with_gift(seed, 20_000), rng = random.new(seed), earlier = Set<Text>()
+  while game.stage is :trading {
+    game.buy_manual(rng.below(game.catalog.models.size)) catch _ {}
+    if game.week % 12 == 0 {
+      facts = facts_in_notes(game)
+      expect earlier.difference(facts).keys() == []
+      earlier = facts
+    }
+
+    game.end_week()
+  }
+
+  expect not earlier.is_empty()
 }
 
 test "the census puts each age under its own heading" {
