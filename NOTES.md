@@ -30,6 +30,7 @@
 - A trial needs a part that isn't buried, and leaves it where it was. On a stack, it's tried on the top
   hull. One whose answer is already known is refused.
 - An assembly fits only if its components do. The notebook works that out, and follows chains of swaps.
+- The notes keep all that's been learned, even about models that have no cars in town.
 - A ruined part can't be pulled or sold, but the good components on it can. Nothing can be put back
   on a hull or an assembly.
 - `sell` with no place takes the uncovered part that fetches most, and prefers the shelf in a tie.

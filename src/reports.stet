@@ -67,15 +67,15 @@ fn names(game: Game, models: [ModelId]) -> List<Text> {
   models.map(id => game.catalog.models[id].name)
 }
 
-// Lists the sets of models that are known to share each of these parts, while any are on the road.
+// Lists the sets of models that are known to share each of these parts.
 pub fn interchanges(game: Game, kinds: [Kind]) -> Text {
   var page = ""
   for kind in kinds {
     var label = kind.name.pad_end(12)
     for id in 0..game.catalog.models.size {
       family = [id] + game.notebook.matches(kind, id)
+      if family.size == 1 or family.min() != id { continue }
       cars = family.sum(member => cars_in_town(game, member))
-      if family.size == 1 or family.min() != id or cars == 0 { continue }
       page += paragraph("{names(game, family).join(" = ")} ({cars.with_noun("car")})", label)
       label = " ".repeat(label.size)
     }
@@ -88,7 +88,7 @@ pub fn interchanges(game: Game, kinds: [Kind]) -> Text {
   }
 }
 
-// Says what's known about each of a model's parts. The misfits are only those still in town.
+// Says what's known about each of a model's parts.
 pub fn model_notes(game: Game, id: ModelId) -> Text {
   model = game.catalog.models[id]
   var page = "{model.title()}, a {model.body.name} made {years_made(game, id)}, with {cars_in_town(game, id)} in town\n"
@@ -99,9 +99,7 @@ pub fn model_notes(game: Game, id: ModelId) -> Text {
   for kind in Kind.all {
     var misfits = List<ModelId>()
     for other in 0..game.catalog.models.size {
-      if game.notebook.verdict(kind, id, other) is :wont_fit and cars_in_town(game, other) > 0 {
-        misfits.push(other)
-      }
+      if game.notebook.verdict(kind, id, other) is :wont_fit { misfits.push(other) }
     }
 
     matches = game.notebook.matches(kind, id)
