@@ -269,3 +269,8 @@ test "the notes show a failed trial of a part from the town's last car of its mo
   expect reply(edit game, "try 1 a").contains("engine won't go on the Halden Swift")
   expect reply(edit game, "notes swift").contains("engine      not Vortex\n")
 }
+
+test "a town whose first auction is empty doesn't suggest a bid" {
+  game = Game(37)
+  expect game.lots.is_empty() and not welcome(game, 37).contains("bid 1")
+}
