@@ -274,3 +274,11 @@ test "a town whose first auction is empty doesn't suggest a bid" {
   game = Game(37)
   expect game.lots.is_empty() and not welcome(game, 37).contains("bid 1")
 }
+
+test "the command that the welcome suggests is carried out" {
+  seed = u32(each(0..130))
+  var game = Game(seed)
+  suggestion = welcome(game, seed).cut_text("with: ").1 else panic("it suggests a command")
+  command = commands.parse(suggestion.lines()[0]) else panic("the suggestion isn't blank")
+  _ = perform(edit game, command)
+}
