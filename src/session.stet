@@ -21,7 +21,8 @@ pub fn welcome(game: Game, seed: u32) -> Text {
   story = "It's {opening_year}, and you hold the lease on a cramped scrapyard until the end of {final_year}."
     + " Bid on wrecks, sell their parts to callers, and crush what you have no room for."
     + " The makers share more parts than they admit, and today's best sellers will all break down one day."
-  first_steps = "Type help to learn the trade, or jump in with: bid 1 250"
+  first_move = if game.lots.is_empty() { "next" } else { "bid 1 250" }
+  first_steps = "Type help to learn the trade, or jump in with: {first_move}"
   banner("THE SALVAGE YARD: town {seed}")
     + paragraph(story)
     + paragraph(first_steps)
