@@ -18,7 +18,16 @@ test "$(grep -c "isn't a command" out)" = 1
 test "$(grep -c 'Week 1 of 60' out)" = 5001
 
 # Commands that were kept in a file pick a game up where it stopped, as README.md says.
-touch moves
-printf 'bid 3 250\nsell 2\n' | { cat moves; tee -a moves; } | "$PROGRAM" --seed 7 > /dev/null
-printf 'next\n' | { cat moves; tee -a moves; } | "$PROGRAM" --seed 7 > resumed
+resume() {
+  touch moves; { cat moves; tee -a moves; } | "$PROGRAM" --seed 7
+}
+
+printf 'bid 3 250\nsell 2\n' | resume > /dev/null
+printf 'next\n' | resume > resumed
 grep -qF '[$1,417, 12 hours left]' resumed
+
+# A last line that was ended by Ctrl-D is kept too.
+rm moves
+printf 'bid 3 250' | resume | grep 'Sold!' > /dev/null
+printf 'sell 2\n' | resume > resumed
+grep -qF '[$1,567, 10 hours left]' resumed
