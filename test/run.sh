@@ -31,3 +31,13 @@ rm moves
 printf 'bid 3 250' | resume | grep 'Sold!' > /dev/null
 printf 'sell 2\n' | resume > resumed
 grep -qF '[$1,567, 10 hours left]' resumed
+
+# Wherever a sitting's input stops, the next one finds the same books.
+size=0
+while [ $size -le 37 ]; do
+  rm moves
+  printf 'bid 3 250\nsell 2\nmanual zonda\nnext\nn\n' | head -c $size | resume | tail -n 7 > left
+  printf 'quit\n' | resume > resumed
+  if ! tail -n 7 resumed | cmp -s left -; then echo "a game kept at byte $size changed"; exit 1; fi
+  size=$((size + 1))
+done
