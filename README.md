@@ -27,7 +27,7 @@ wrecks have paid. A game is 60 weeks, one for each season.
 The game saves nothing, but a seed and its commands always replay. To keep a game, start it like this
 each time, and leave by Ctrl-D, since `quit` would be replayed too:
 
-    touch moves; { cat moves; tee -a moves; } | tmp/main --seed 7
+    echo >> moves; { cat moves; tee -a moves; } | tmp/main --seed 7
 
 ## What's proved
 Parts

@@ -19,7 +19,7 @@ test "$(grep -c 'Week 1 of 60' out)" = 5001
 
 # Commands that were kept in a file pick a game up where it stopped, as README.md says.
 resume() {
-  touch moves; { cat moves; tee -a moves; } | "$PROGRAM" --seed 7
+  echo >> moves; { cat moves; tee -a moves; } | "$PROGRAM" --seed 7
 }
 
 printf 'bid 3 250\nsell 2\n' | resume > /dev/null
