@@ -1,4 +1,4 @@
-import ./game { with_gift }
+import ./game { plant, with_gift }
 import ./notebook { Verdict }
 import ./session { snapshots, with_zondas_on }
 
@@ -217,6 +217,50 @@ test "the page shows every call, from its own car and with true leads" (seed: u3
       check_leads(game, Call { car, request }, row[7 + waits.size..])
     }
   }
+}
+
+// Returns what a caller pays for their part, with all of its components or all but one.
+fn rate_for(call: Call, without: Kind? = none) -> Int {
+  wanted = call.request.kind
+  parts = Kind.all.filter(kind => (kind == wanted or kind.assembly == wanted) and kind != without)
+  parts.sum(kind => kind.price) * call.request.percent / 100
+}
+
+test "a call's offer is for a whole part, and is marked down to what a sale would pay" (seed: u32) {
+  set_time_limit(120s)
+  for game in snapshots(seed) {
+    rows = rows_under(overview(game), "CALL")
+    for at, call in game.town.calls() {
+      row = rows[at]
+      expect row[6] == dollars(rate_for(call))
+
+      var after = copy game
+      _ = session.reply(edit after, "sell {call.request.number}")
+      sale = after.yard.sales.get(game.yard.sales.size) else continue
+      expect dollars(sale.price) == if row.has("for") { row[row.size - 1] } else { row[6] }
+    }
+  }
+}
+
+test "any assembly that's been robbed is marked down" {
+  kind = each(Kind.engine, :nose, :door)
+  var game = with_zondas_on([:a])
+  car = game.call(2).car
+  call = Call { car, request: town.Request { number: 2, kind, percent: 100, last_week: 1 } }
+  robbed = kind.components()[0]
+  _ = game.pull(robbed, :top(:a))
+  expect best_leads(game, call) == "FITS A for {dollars(rate_for(call, without: robbed))}"
+}
+
+test "the page says so when nobody is calling" {
+  var game = Game(7)
+  for call in game.town.calls() {
+    expect not overview(game).contains("quiet")
+    plant(edit game, call.car.model, :a)
+    _ = game.sell(call.request.number, :top(:a))
+  }
+
+  expect overview(game).starts_with("The phone is quiet.\n")
 }
 
 test "a call's offer isn't marked down while a whole assembly is uncovered" {
