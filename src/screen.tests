@@ -88,7 +88,9 @@ test "every car that leaves the road is listed as a lot that takes a bid, howeve
     rows = rows_under(overview(game), "LOT")
     expect rows.map(row => row[1..4].join(" ")).sorted() == gone.sorted()
     for at, row in rows {
-      expect row[0] == "{at + 1}" and row.has(dollars(game.lots[at].guide))
+      lot = game.lots[at]
+      expect row.join(" ")
+        == "{at + 1} {description_of(game, lot.wreck)} {dollars(lot.guide)} {lot.wreck.fate.title}"
       expect game.bid(at + 1, 0, :a) is :lost_to(_)
       expect rows_under(overview(game), "LOT") == rows[at + 1..]
     }
@@ -111,6 +113,29 @@ fn letters_of(wreck: Wreck) -> List<Text> {
   text.words().map(word => Text(word))
 }
 
+// Returns what's printed of a wreck in the auction and on the stacks, as far as its scrap value.
+fn description_of(game: Game, wreck: Wreck) -> Text {
+  kilos = wreck.shell_kilos + wreck.parts_at(:on_hull).sum(kind => kind.kilos)
+  [
+    car_name(game, wreck.model, wreck.year),
+    letters_of(wreck).join(" "),
+    takers_of(game, wreck, :on_hull),
+    dollars(kilos * game.scrap_price / 1000),
+  ].join(" ")
+}
+
+// Counts the cars of a wreck's model, and the others that are known to share a part in this spot.
+fn takers_of(game: Game, wreck: Wreck, spot: Spot) -> Text {
+  own = game.town.cars.count(car => car.model == wreck.model)
+  takers = game.town.cars.count(car => {
+    car.model == wreck.model
+      or wreck.parts_at(spot)
+        .any(kind => game.notebook.verdict(kind, wreck.model, car.model) is :fits)
+  })
+
+  if takers == own { "{own}" } else { "{own} +{takers - own}" }
+}
+
 test "the page shows every hull and slot as it is, and the room that's left" (seed: u32) {
   set_time_limit(120s)
   for game in snapshots(seed) {
@@ -122,21 +147,22 @@ test "the page shows every hull and slot as it is, and the room that's left" (se
       for at, id in reverse ids {
         wreck = game.yard.wrecks[id]
         place: Text = if id == ids.last() { stack.letter } else { "({stack.letter}{at + 1})" }
-        hulls.push(
-          "{place} {car_name(game, wreck.model, wreck.year)} {letters_of(wreck).join(" ")}"
-        )
+        earned = game.yard.sales.filter(sale => sale.wreck == id).sum(sale => sale.price)
+        hulls.push("{place} {description_of(game, wreck)} {dollars(earned)}")
       }
     }
 
     for slot in 1..=10 {
       for wreck in game.yard.wrecks {
-        kind = Kind.all.first_where(kind => wreck.spot(kind) == :shelved(slot)) else continue
-        slots.push("S{slot} {car_name(game, wreck.model, wreck.year)} {kind.name}")
+        parts = Kind.all.filter(kind => wreck.spot(kind) == :shelved(slot))
+        if parts.is_empty() { continue }
+        car = car_name(game, wreck.model, wreck.year)
+        slots.push("S{slot} {car} {piece_name(parts)} {takers_of(game, wreck, :shelved(slot))}")
       }
     }
 
-    expect rows_under(page, "YARD").map(row => row[..8].join(" ")) == hulls
-    expect rows_under(page, "SHELF").map(row => row[..5].join(" ")) == slots
+    expect rows_under(page, "YARD").map(row => row.join(" ")) == hulls
+    expect rows_under(page, "SHELF").map(row => row.join(" ")) == slots
     expect page.contains("Room on the stacks: {room.join(", ")}\n")
     expect page.contains("Room on the shelf: {10 - slots.size}\n")
   }
@@ -277,14 +303,6 @@ test "a wreck's market counts its own model's cars, and the others known to shar
   set_time_limit(120s)
   game = snapshots(seed).last() else panic("there are twelve")
   for wreck in game.yard.wrecks {
-    own = game.town.cars.count(car => car.model == wreck.model)
-    takers = game.town.cars.count(car => {
-      car.model == wreck.model
-        or wreck.parts_at(:on_hull)
-          .any(kind => game.notebook.verdict(kind, wreck.model, car.model) is :fits)
-    })
-
-    expected = if takers == own { "{own}" } else { "{own} +{takers - own}" }
-    expect market(game, wreck, :on_hull).trim() == expected
+    expect market(game, wreck, :on_hull).trim() == takers_of(game, wreck, :on_hull)
   }
 }
