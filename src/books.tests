@@ -1,4 +1,4 @@
-import ./game { with_gift }
+import ./game { plant, with_gift }
 import ./players
 import ./session { reply }
 
@@ -76,6 +76,17 @@ test "a long career's pages pick out the latest sales, the best and worst buys a
   )
   wait = sales.map(sale => sale.week - game.yard.wrecks[sale.wreck].bought_week).max() else 0
   expect ending.any(line => line.starts_with("Your longest wait, of {wait / 4} years"))
+}
+
+test "the reckoning tells of the longest wait once it's two years" {
+  weeks = each(7, 8)
+  var game = Game(7)
+  for _ in 0..weeks { game.end_week() }
+  call = game.town.calls()[0]
+  plant(edit game, call.car.model, :a)  // It counts as bought in week 1.
+  _ = game.sell(call.request.number, :top(:a))
+  game.retire()
+  expect reckoning(game).contains("Your longest wait") == (weeks == 8)
 }
 
 test "the town's last word goes by the cash that's left" {

@@ -1,3 +1,6 @@
+import ./leads
+import ./session { snapshots }
+
 // Returns a game whose cash will last the whole lease, with the gift entered as a rent rebate.
 pub fn with_gift(seed: u32, gift: Size) -> Game {
   var game = Game(seed)
@@ -71,6 +74,29 @@ test "closing the yard crushes all that's in it" {
   game.retire()
   expect game.yard.crushings.size == 3
   expect game.yard.wrecks.all(wreck => not wreck.spots.any(spot => spot.is_in_stock()))
+}
+
+test "however a game ends, every kilo that's left is paid for at that week's price" (seed: u32) {
+  set_time_limit(120s)
+  start = snapshots(seed).last() else panic("there are twelve")
+  for ending in [Stage.retired, :evicted, :lease_over] {
+    var game = copy start
+    if ending is :evicted {
+      game.rent_paid += game.cash + 1
+      game.cash = -1
+    }
+
+    while ending is :lease_over and game.week < final_week { game.end_week() }
+    scrap = leads.holdings(game).sum(holding => {
+      wreck = game.yard.wrecks[holding.wreck]
+      shell = if holding.spot is :on_hull { wreck.shell_kilos } else { 0 }
+      (shell + wreck.parts_at(holding.spot).sum(kind => kind.kilos)) * game.scrap_price / 1000
+    })
+
+    score = game.cash + scrap - if ending is :lease_over { 150 } else { 0 }
+    if ending is :retired { game.retire() } else { game.end_week() }
+    expect (game.stage, game.cash) == (ending, score)
+  }
 }
 
 // Puts a whole wreck of this model on a stack, for nothing.
