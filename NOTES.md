@@ -7,7 +7,8 @@
 - **How fast does the calendar run?** The spec has weekly turns and a payoff ten years on, which would
   be 520 turns. Here the player works one week of each season, so ten years take 40 turns.
 - **How does a game end?** The spec doesn't say. Here the lease runs out after 15 years, or sooner if
-  the rent can't be paid, and the score is the cash that's left.
+  the rent can't be paid, and the score is the cash that's left. `quit` pays no rent for its week, so
+  quitting in week 60 scores $150 more than seeing the lease out.
 - **Should a game be saved?** The spec doesn't ask for it, so the program touches no files. The same
   seed and the same commands replay a game exactly.
 
@@ -33,11 +34,13 @@
 - The notes keep all that's been learned, even about models that have no cars in town.
 - A ruined part can't be pulled or sold, but the good components on it can. Nothing can be put back
   on a hull or an assembly.
-- `sell` with no place takes the uncovered part that fetches most, and prefers the shelf in a tie.
+- `sell` with no place takes the uncovered part that fetches most, and prefers the shelf in a tie. If
+  there's no time to pull that part, it's refused, and doesn't settle for a cheaper one.
 - `bid` with no stack takes the lowest that holds nothing a caller is waiting for, if there is one, or
   else the lowest with room. Any part on a hull that's known to fit an open call counts, even a spare.
 - A car of 11 or older whose call goes unanswered may be scrapped, and come to auction without that part.
 - A model has a weak spot, which its owners ask for most. Its manual names it.
+- The paper's favorite is the model that has the most of last year's cars still on the road.
 - The rent can put the player in debt. Ending a week still in debt is eviction.
 - However a game ends, including by the end of input, all that's left is sold as scrap.
 - A seed is from 0 to 4,294,967,295. Commands ignore case, and a part can be named by its first letters.

@@ -70,12 +70,14 @@ fits, and that only a bid opens a rival's.
 
 ## What's only tested
 - How a line is read, that each command makes the move it names, and all that's printed. In random
-  play, the calls, stacks, shelf and notes on the page are compared with the game.
+  play, the calls, lots, stacks, shelf and notes on the page are compared with the game.
 - Which stack `bid` picks when you name none. It's only proved to pick one with room, if there is one.
-- A hull's scrap value, the calendar, and that lots are appraised with that week's town and prices.
+- A hull's scrap value, what closing the yard pays, the calendar, and that lots are appraised with that
+  week's town and prices.
 - What a manual teaches, that the notebook draws its conclusions and keeps them, and that the rumors
   are true.
 - How the town ages: who calls, for what and for how long, and which cars leave the road.
-- That the end of input closes the yard, and that a seed replays.
+- That the end of input closes the yard, that no move is made once it has closed, and that a seed
+  replays.
 - The balance: simple players show that crushing alone fails, and that learning swaps and keeping
   young wrecks pay.

@@ -1,4 +1,4 @@
-// The paper that comes each new year, with the launches, the best seller and a true rumor.
+// The paper that comes each new year, with the launches, last year's favorite and a true rumor.
 import random
 import ./calendar { year_of }
 import ./catalog { Maker, ModelId }
