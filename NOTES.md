@@ -1,16 +1,7 @@
 # Notes
 
 ## Open questions about the spec
-- **Can a sold part be bought back?** Most callers' cars come to auction within a few years. The spec
-  says that a part is sold only once, so here the parts that a car had from the player are ruined on
-  its wreck. If the spec only meant once for each purchase, they could be as good as any others.
-- **How fast does the calendar run?** The spec has weekly turns and a payoff ten years on, which would
-  be 520 turns. Here the player works one week of each season, so ten years take 40 turns.
-- **How does a game end?** The spec doesn't say. Here the lease runs out after 15 years, or sooner if
-  the rent can't be paid, and the score is the cash that's left. `quit` pays no rent for its week, so
-  quitting in week 60 scores $150 more than seeing the lease out.
-- **Should a game be saved?** The spec doesn't ask for it, so the program touches no files. The same
-  seed and the same commands replay a game exactly.
+None.
 
 ## Rules that must always hold
 1. A part is sold only once, whether alone or inside an assembly, even if I buy its buyer's wreck.
@@ -21,6 +12,9 @@
 6. I never get more room, hours or cash than I have, and a command that's refused costs me nothing.
 
 ## Other rules
+- A turn is one week of each season. The lease is 15 years, and the score is the cash that's left.
+- The game touches no files.
+- The parts that a car had from the player are ruined on its wreck.
 - Every car that leaves the road goes to that week's auction. A tied bid loses, and unsold lots go at
   the end of the week.
 - The guide price is a wreck's scrap value and 4% of its good parts' prices, with 1% more for every three
@@ -41,6 +35,7 @@
 - A car of 11 or older whose call goes unanswered may be scrapped, and come to auction without that part.
 - A model has a weak spot, which its owners ask for most. Its manual names it.
 - The paper's favorite is the model that has the most of last year's cars still on the road.
+- Two owners may share a name.
 - The rent can put the player in debt. Ending a week still in debt is eviction.
 - However a game ends, including by the end of input, all that's left is sold as scrap.
 - A seed is from 0 to 4,294,967,295. Commands ignore case, and a part can be named by its first letters.
