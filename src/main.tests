@@ -32,3 +32,29 @@ test "each line is answered before the next is typed, even if it isn't text" wit
     expect process.wait_for_exit(1s) == 0
   })
 }
+
+// Returns all that the program prints for this input, which it has to take without complaint.
+fn transcript(seed: u32, input: Str) -> Text {
+  run = run_command("--seed {seed}", input: input)
+  expect run.exit_code == 0 and run.stderr == ""
+  run.stdout
+}
+
+// Returns the amounts that a game's last seven lines give, from the starting cash to the score.
+fn final_accounts(output: Str) -> Text {
+  output.lines().last_items(7).filter_map(line => line.words().last()).join(" ")
+}
+
+test "quit and the end of input pay the week's rent, unless the player is in debt" with scenarios {
+  (input, accounts) = each(
+    ("quit\n", "$1,500 $0 $0 $0 $0 -$150 $1,350"),
+    ("bid 3 250\nsell 2\nnext\n", "$1,500 $317 $104 -$250 $0 -$300 $1,371"),
+    ("bid 3 1500\nquit\n", "$1,500 $0 $93 -$1,500 $0 -$150 -$57"),
+    ("bid 3 1450\nnext\nquit\n", "$1,500 $0 $110 -$1,450 $0 -$150 $10"),
+  )
+  scenarios.run(main, autostart: false, () => {
+    output = transcript(7, input)
+    expect final_accounts(output) == accounts
+    expect output.contains("\nYou hand in the keys, and the crusher takes what's left.\n")
+  })
+}
