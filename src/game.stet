@@ -74,15 +74,27 @@ pub type Game {
     if fails { identical(self, old self) }
   }
 
+  // A week's rent is paid as it ends, in whatever way, unless the player is already in debt. None
+  // is paid at any other time, and no week ends twice.
+  claim every pub method {
+    ends_week = @week != old @week or @stage != old @stage
+    @rent_paid == old @rent_paid + if ends_week and old @cash >= 0 { 150 } else { 0 }
+  }
+
+  claim every pub method {
+    old @stage is :trading or (@stage, @week) == (old @stage, old @week)
+  }
+
   // Only the rent can put the player in debt, and only a new week brings more hours.
-  claim every pub method except [end_week] { @cash >= min(old @cash, 0) and @hours <= old @hours }
+  claim every pub method { @cash + (@rent_paid - old @rent_paid) >= min(old @cash, 0) }
+  claim every pub method except [end_week] { @hours <= old @hours }
 
   // The claims on `bid`, `sell` and `end_week` can't be bypassed by another move, even a new one.
   claim every pub method except [bid] { @yard.wrecks.size == old @yard.wrecks.size }
   claim every pub method except [bid, end_week] { identical(@lots, old @lots) }
   claim every pub method except [sell] { @yard.sales == old @yard.sales }
   claim every pub method except [sell, end_week] { identical(@town, old @town) }
-  claim every pub method except [end_week] { @week == old @week and @rent_paid == old @rent_paid }
+  claim every pub method except [end_week] { @week == old @week }
 
   // No move digs out a buried hull and strips it too. Only closing the yard gets to the bottom.
   claim every pub method { @stage is not :trading or @yard.spares_the_buried(old @yard) }
@@ -143,6 +155,8 @@ fn Game.begin_week(edit self) {
 
 // The rent may put the player in debt, and then there's one week to get out of it.
 pub fn Game.end_week(edit self) {
+  proved require @stage is :trading
+
   spec was = old self
   claim if was.cash < 0 {
     @stage is :evicted and @week == was.week and @cash >= was.cash
@@ -171,7 +185,26 @@ pub fn Game.end_week(edit self) {
   if @week == final_week { @close(:lease_over) } else { @begin_week() }
 }
 
-pub fn Game.retire(edit self) { @close(:retired) }
+pub fn Game.retire(edit self) {
+  proved require @stage is :trading
+
+  claim @stage is :retired
+
+  @close(:retired)
+}
+
+// Quitting in the last week leaves exactly the cash that seeing the lease out would. Only the
+// prover uses this.
+pub fn quitting_gains_nothing(game: Game) -> Bool {
+  proved require game.stage is :trading and game.week == 60
+
+  claim result
+
+  var quitter = copy game, stayer = copy game
+  quitter.retire()
+  stayer.end_week()
+  quitter.cash == stayer.cash
+}
 
 // Everything that's left goes to the crusher.
 fn Game.close(edit self, stage: Stage) {

@@ -93,9 +93,28 @@ test "however a game ends, every kilo that's left is paid for at that week's pri
       (shell + wreck.parts_at(holding.spot).sum(kind => kind.kilos)) * game.scrap_price / 1000
     })
 
-    score = game.cash + scrap - if ending is :lease_over { 150 } else { 0 }
+    score = game.cash + scrap - if ending is :evicted { 0 } else { 150 }
     if ending is :retired { game.retire() } else { game.end_week() }
     expect (game.stage, game.cash) == (ending, score)
+  }
+}
+
+test "quit pays the rent that next would in any week, and scores the same in the last" {
+  var game = with_gift(7, 9000)
+  game.buy(:a)
+  while game.stage is :trading {
+    for cash in [-1, 0, 149, 150] {
+      var quitter = copy game
+      quitter.rent_paid += quitter.cash - cash
+      quitter.cash = cash
+      var stayer = copy quitter
+      _ = session.reply(edit quitter, "quit")
+      _ = session.reply(edit stayer, "next")
+      expect quitter.rent_paid == stayer.rent_paid
+      if game.week == 60 { expect quitter.cash == stayer.cash }
+    }
+
+    game.end_week()
   }
 }
 

@@ -36,6 +36,8 @@ fn week_page(game: Game) -> Text {
 
 // Returns whole lines, or nothing for a blank line.
 pub fn reply(edit game: Game, line: Str) -> Text {
+  proved require game.stage is :trading
+
   command = commands.parse(line) catch mistake { return paragraph("{mistake}") }
   perform(edit game, command else return "") catch refusal {
     paragraph(match refusal {
@@ -47,6 +49,8 @@ pub fn reply(edit game: Game, line: Str) -> Text {
 }
 
 fn perform(edit game: Game, command: Command) -> Text {
+  proved require game.stage is :trading
+
   // A command that's refused costs nothing, and nor does looking something up.
   claim if fails { identical(game, old game) }
   claim if command is :look | :help | :books | :town(_) | :notes(_) { identical(game, old game) }
