@@ -10,6 +10,8 @@ None.
 4. A buried wreck can't be stripped until it's uncovered.
 5. My notebook never tells me something false, and nobody pays me for a part that doesn't fit.
 6. I never get more room, hours or cash than I have, and a command that's refused costs me nothing.
+7. Quitting in week 60 leaves exactly the cash that `next` would have left.
+8. No week's rent is paid twice, and only rent can put me in debt.
 
 ## Other rules
 - A turn is one week of each season. The lease is 15 years, and the score is the cash that's left.
@@ -37,5 +39,7 @@ None.
 - The paper's favorite is the model that has the most of last year's cars still on the road.
 - Two owners may share a name.
 - The rent can put the player in debt. Ending a week still in debt is eviction.
+- `quit` and the end of input pay that week's $150 before the stock is scrapped, so the score can be
+  below zero. A player with exactly $0 pays it, and one who's already in debt doesn't, as at eviction.
 - However a game ends, including by the end of input, all that's left is sold as scrap.
 - A seed is from 0 to 4,294,967,295. Commands ignore case, and a part can be named by its first letters.

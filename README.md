@@ -58,7 +58,10 @@ Cash and hours
   when the rules say, and take their stated cash and hours. A caller pays their rate for what they get.
 - Your hours stay between 0 and 12, and only a new week adds any.
 - Your cash matches the books, and only the rent can put you in debt. Ending a week in debt is
-  eviction, and otherwise the lease ends after week 60. Closing the yard scraps all that's in it.
+  eviction, and otherwise the lease ends after week 60. Closing the yard scraps all that's in it,
+  and no command is carried out after that.
+- Each week's rent is paid once, as you end that week or quit in it, unless you're already in debt.
+  Quitting in week 60 leaves exactly the cash that `next` would.
 - A command that's refused changes nothing, and nor does looking something up.
 
 The proofs begin once a line has been read as a command, and end before the answer is worded. They're
@@ -77,7 +80,6 @@ fits, and that only a bid opens a rival's.
 - What a manual teaches, that the notebook draws its conclusions and keeps them, and that the rumors
   are true.
 - How the town ages: who calls, for what and for how long, and which cars leave the road.
-- That the end of input closes the yard, that no move is made once it has closed, and that a seed
-  replays.
+- That the end of input is taken as `quit`, and that a seed replays.
 - The balance: simple players show that crushing alone fails, and that learning swaps and keeping
   young wrecks pay.

@@ -180,8 +180,7 @@ pub fn Game.end_week(edit self) {
   claim if @week != was.week { @auctions_nothing_sold_to(was.town) }
 
   if @cash < 0 { return @close(:evicted) }
-  @cash -= rent
-  @rent_paid += rent
+  @pay_rent()
   if @week == final_week { @close(:lease_over) } else { @begin_week() }
 }
 
@@ -190,7 +189,13 @@ pub fn Game.retire(edit self) {
 
   claim @stage is :retired
 
+  if @cash >= 0 { @pay_rent() }
   @close(:retired)
+}
+
+fn Game.pay_rent(edit self) {
+  @cash -= rent
+  @rent_paid += rent
 }
 
 // Quitting in the last week leaves exactly the cash that seeing the lease out would. Only the
@@ -206,9 +211,17 @@ pub fn quitting_gains_nothing(game: Game) -> Bool {
   quitter.cash == stayer.cash
 }
 
-// Everything that's left goes to the crusher.
 fn Game.close(edit self, stage: Stage) {
   claim @cash >= old @cash and @hours == 0 and @stage == stage and @yard.is_bare()
+
+  @scrap_stock()
+  @stage = stage
+  @hours = 0
+}
+
+// Everything that's left goes to the crusher.
+fn Game.scrap_stock(edit self) {
+  claim @cash >= old @cash and @yard.is_bare()
 
   for at, stack in Stack.all {
     invariant every done in Stack.all[..at] { @yard.hulls(done).is_empty() }
@@ -231,9 +244,6 @@ fn Game.close(edit self, stage: Stage) {
     if @yard.shelved_in(slot) is none { continue }
     _ = @sell_for_scrap(:shelf(slot)) catch _ { panic("a full slot can be emptied") }
   }
-
-  @stage = stage
-  @hours = 0
 }
 
 fn Game.check_hours(self, hours: Int) {
