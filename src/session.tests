@@ -282,3 +282,44 @@ test "the command that the welcome suggests is carried out" {
   command = commands.parse(suggestion.lines()[0]) else panic("the suggestion isn't blank")
   _ = perform(edit game, command)
 }
+
+test "a first model's manual is refused in one line, and its weak spot isn't told" {
+  var game = Game(7)
+  for _ in 0..2 {
+    expect reply(edit game, "manual jasper")
+      == "The Jasper was Okuda's first model. Only later manuals list its swaps.\n"
+  }
+
+  notes = reply(edit game, "notes jasper")
+  expect notes.count("?") == 9 and not notes.contains("thickest chapter")
+  expect reply(edit game, "manual beryl").ends_with("FITS Jasper\n[$1,410, 9 hours left]\n")
+  expect reply(edit game, "town").count("have manual") == 1
+  expect reply(edit game, "quit").ends_with("-$90\nRent            -$150\nCASH           $1,260\n")
+}
+
+test "only one of a maker's two oldest models is its first, and it needn't have cars in town" {
+  converse(1, [
+    (
+      "manual halden raven",
+      "The Raven was Halden's first model. Only later manuals list its swaps.\n",
+    ),
+    ("manual wren", "Halden Wren, a wagon made '64-'72, with 4 in town\n"),
+    ("manual gale", "The Gale was Corvane's first model. Only later manuals list its swaps.\n"),
+    ("manual squall", "Corvane Squall, a wagon made '69-'76, with 5 in town\n"),
+  ])
+}
+
+test "a first model's manual is refused as that, even with no hours or no cash" {
+  converse(7, [
+    ("manual zonda", "Corvane Zonda,"),
+    ("manual flint", "Okuda Flint,"),
+    ("manual raven", "Halden Raven,"),
+    ("manual swift", "Halden Swift,"),
+    ("manual heron", "The Heron was Halden's first model. Only later manuals list its swaps.\n"),
+    ("manual wren", "That takes 3 hours, and you have 0 left this week.\n"),
+    ("next", "\n== Week 2"),
+    ("bid 1 990", "Sold! "),
+    ("manual flurry", "The Flurry was Corvane's first model. Only later manuals list its swaps.\n"),
+    ("manual breeze", "That takes $90, and you have $0.\n"),
+  ])
+}
