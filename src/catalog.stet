@@ -52,6 +52,11 @@ pub spec fn Catalog.shares(self, kind: Kind, a: ModelId, b: ModelId) -> Bool {
   }
 }
 
+// Returns true if the model's maker had launched another before it, for claims.
+pub spec fn Catalog.has_forerunner(self, model: ModelId) -> Bool {
+  any earlier in 0..model { @models.get(earlier)?.maker == @models.get(model)?.maker }
+}
+
 fn Catalog.design(self, kind: Kind, model: ModelId) -> ModelId { @models[model].designs[Int(kind)] }
 
 // Where a maker looks for a part before it draws a new one. It has one habit for each kind of part,

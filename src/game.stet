@@ -59,6 +59,9 @@ pub type Game {
 
   claim @notebook.is_true_of(@catalog)
 
+  // Every manual that was ever bought has an earlier model to compare with.
+  claim every model in @notebook.manuals { @catalog.has_forerunner(model) }
+
   // Everything that was ever sold fits the car that it was sold for.
   claim every sale in @yard.sales {
     every kind in sale.parts {

@@ -200,6 +200,34 @@ test "a manual is bought once, and not before its model is launched" {
   expect game.buy_manual(game.catalog.models.size - 1) fails :not_launched
 }
 
+test "a manual lists all nine parts, or else it's its maker's one refusal and is free" (seed: u32) {
+  var start = with_gift(seed, 20_000), refused = List<catalog.Maker>()
+  while start.week < final_week { start.end_week() }  // By then, every model has been launched.
+  others = List.filled_by(start.catalog.models.size, id => ModelId(id))
+  for id, model in start.catalog.models {
+    var reader = copy start.notebook
+    reader.read_manual(start.catalog, id)
+    is_empty = Kind.all.all(kind => {
+      others.all(other => other == id or reader.verdict(kind, id, other) is :unknown)
+    })
+
+    var game = copy start
+    answer = session.reply(edit game, "manual {model.name}")
+    if is_empty {
+      expect answer
+        == "The {model.name} was {model.maker.title}'s first model. Only later manuals list its swaps.\n"
+      expect (game.cash, game.hours) == (start.cash, 12) and game.notebook == start.notebook
+      expect not session.reply(edit game, "notes {model.name}").contains("thickest chapter")
+      refused.push(model.maker)
+    } else {
+      expect answer.contains("thickest chapter") and not answer.contains("?")
+      expect (game.cash, game.hours) == (start.cash - 90, 9)
+    }
+  }
+
+  expect refused.size == 3 and Set.of(refused).size == 3
+}
+
 test "a trial on a stack uses its top hull" {
   (start, call, other) = game_with_secret()
   var game = start
