@@ -12,6 +12,7 @@ None.
 6. I never get more room, hours or cash than I have, and a command that's refused costs me nothing.
 7. Quitting in week 60 leaves exactly the cash that `next` would have left.
 8. No week's rent is paid twice, and only rent can put me in debt.
+9. A refused manual costs nothing, and teaches nothing.
 
 ## Other rules
 - A turn is one week of each season. The lease is 15 years, and the score is the cash that's left.
@@ -35,7 +36,11 @@ None.
 - `bid` with no stack takes the lowest that holds nothing a caller is waiting for, if there is one, or
   else the lowest with room. Any part on a hull that's known to fit an open call counts, even a spare.
 - A car of 11 or older whose call goes unanswered may be scrapped, and come to auction without that part.
-- A model has a weak spot, which its owners ask for most. Its manual names it.
+- A model has a weak spot, which its owners ask for most. Its manual names it, so that of a maker's
+  first model is never told.
+- The manual of a maker's first model is refused, before any refusal for cash or hours, and whether or
+  not it has cars in town. Each maker has exactly one: the one that no manual compares with an earlier
+  model, even if two came out in the same year. Any other manual is sold, even if it has nothing new.
 - The paper's favorite is the model that has the most of last year's cars still on the road.
 - Two owners may share a name.
 - The rent can put the player in debt. Ending a week still in debt is eviction.

@@ -56,6 +56,8 @@ Calls and the auction
 Cash and hours
 - A bid, a sale, a trial, a manual and the work of pulling, moving and crushing are each allowed exactly
   when the rules say, and take their stated cash and hours. A caller pays their rate for what they get.
+- The manual of a maker's first model is never sold, and that's the reason given, even if you're short
+  of cash or hours.
 - Your hours stay between 0 and 12, and only a new week adds any.
 - Your cash matches the books, and only the rent can put you in debt. Ending a week in debt is
   eviction, and otherwise the lease ends after week 60. Closing the yard scraps all that's in it,
@@ -77,8 +79,9 @@ fits, and that only a bid opens a rival's.
 - Which stack `bid` picks when you name none. It's only proved to pick one with room, if there is one.
 - A hull's scrap value, what closing the yard pays, the calendar, and that lots are appraised with that
   week's town and prices.
-- What a manual teaches, that the notebook draws its conclusions and keeps them, and that the rumors
-  are true.
+- What a manual teaches, that each one that's sold lists all nine parts, and that a first model's weak
+  spot is never told.
+- That the notebook draws its conclusions and keeps them, and that the rumors are true.
 - How the town ages: who calls, for what and for how long, and which cars leave the road.
 - That the end of input is taken as `quit`, and that a seed replays.
 - The balance: simple players show that crushing alone fails, and that learning swaps and keeping

@@ -52,6 +52,11 @@ pub spec fn Catalog.shares(self, kind: Kind, a: ModelId, b: ModelId) -> Bool {
   }
 }
 
+// Of two that came out in the same year, the first is the one that's earlier in the catalog.
+pub fn Catalog.is_makers_first(self, model: ModelId) -> Bool {
+  @models[..model].all(earlier => earlier.maker != @models[model].maker)
+}
+
 // Returns true if the model's maker had launched another before it, for claims.
 pub spec fn Catalog.has_forerunner(self, model: ModelId) -> Bool {
   any earlier in 0..model { @models.get(earlier)?.maker == @models.get(model)?.maker }

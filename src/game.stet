@@ -28,6 +28,7 @@ pub type Refusal =
   | lot_closed(Int)
   | no_such_call(Int)
   | not_launched
+  | first_model(ModelId)
   | manual_owned
   | already_known(fits: Bool)
   | untried(call: Int, Place)
@@ -507,6 +508,7 @@ pub fn Game.buy_manual(edit self, model: ModelId) {
   spec was = old self
   claim succeeds
     == (was.is_launched(model)
+      and was.catalog.has_forerunner(model)
       and not was.notebook.manuals.has(model)
       and was.cash >= 90
       and was.hours >= 3)
@@ -515,7 +517,13 @@ pub fn Game.buy_manual(edit self, model: ModelId) {
       and (@cash, @hours) == (was.cash - 90, was.hours - 3)
   }
 
+  // A first model's manual is refused as that, whatever else the player is short of.
+  claim if was.is_launched(model) and not was.catalog.has_forerunner(model) {
+    fails Refusal.first_model(model)
+  }
+
   if not @is_launched(model) { fail Refusal.not_launched }
+  if @catalog.is_makers_first(model) { fail Refusal.first_model(model) }
   if @notebook.manuals.has(model) { fail Refusal.manual_owned }
   if manual_price > @cash { fail Refusal.short_of_cash(manual_price) }
   @check_hours(manual_hours)

@@ -235,6 +235,10 @@ fn explain_game(game: Game, reason: rules.Refusal) -> Text {
     :lot_closed(number) => "Lot {number} has been sold."
     :no_such_call(number) => "Nobody is waiting on call {number}."
     :not_launched => explain(:no_such_model)
+    :first_model(id) => {
+      model = game.catalog.models[id]
+      "The {model.name} was {model.maker.title}'s first model. Only later manuals list its swaps."
+    }
     :manual_owned => "You have that manual. Type notes and the model's name to read it."
     :already_known(true) => "You already know that it fits."
     :already_known(false) => "Your notebook says that it won't fit."
