@@ -13,6 +13,7 @@ None.
 7. Quitting in week 60 leaves exactly the cash that `next` would have left.
 8. No week's rent is paid twice, and only rent can put me in debt.
 9. A refused manual costs nothing, and teaches nothing.
+10. A seed gives the same town from one version to the next, since a kept game depends on it.
 
 ## Other rules
 - A turn is one week of each season. The lease is 15 years, and the score is the cash that's left.

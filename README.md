@@ -84,5 +84,6 @@ fits, and that only a bid opens a rival's.
 - That the notebook draws its conclusions and keeps them, and that the rumors are true.
 - How the town ages: who calls, for what and for how long, and which cars leave the road.
 - That the end of input is taken as `quit`, and that a seed replays.
+- That a seed gives the same town from one version to the next, in 21 towns over the whole lease.
 - The balance: simple players show that crushing alone fails, and that learning swaps and keeping
   young wrecks pay.

@@ -1,3 +1,4 @@
+import fnv
 import ./leads
 import ./session { snapshots }
 
@@ -268,4 +269,47 @@ test "an unanswered call stays open through its last week, and no longer" (seed:
       expect (game.town.call(call.request.number) == call) == (game.week <= call.request.last_week)
     }
   }
+}
+
+// Writes out all that a seed decides in a whole lease, secrets included, but no page's wording.
+fn town_history(seed: u32) -> Text {
+  var game = with_gift(seed, 9000), history = ""
+  for id, model in game.catalog.models {
+    history.add(
+      "{model.title()} {model.body} {model.first_year} {model.last_year} {model.weak_spot}\n"
+    )
+    for earlier in 0..id {
+      history.add("{Kind.all.filter(kind => game.catalog.fits(kind, id, earlier))}\n")
+    }
+  }
+
+  while game.stage is :trading {
+    history.add("{game.scrap_price} {game.town.cars.size}\n")
+    for at, lot in copy game.lots {
+      :lost_to(price) = game.bid(at + 1, 0, :a) else panic("a bid of nothing loses")
+      wreck = lot.wreck
+      history.add("{lot.owner} {wreck.model} {wreck.year} {wreck.fate} {wreck.parts_at(:on_hull)}")
+      history.add(" {lot.guide} {price}\n")
+    }
+
+    calls = game.town.calls()
+    for call in calls {
+      (car, request) = (call.car, call.request)
+      history.add("{car.owner} {car.model} {car.year} {request.number} {request.kind}")
+      history.add(" {request.percent} {request.last_week}\n")
+    }
+
+    // A sale changes what becomes of the buyer's car.
+    if calls.first() is some(call) { game.town.serve(call.request.number, [call.request.kind]) }
+    game.end_week()
+  }
+
+  history
+}
+
+// If this fails, players' kept games no longer replay. Don't just put in the new hash.
+test "a seed gives the same town from one version to the next" {
+  set_time_limit(120s)
+  seeds = List.filled_by(20, seed => u32(seed)) + [u32.max_value()]
+  expect fnv.hash_32(seeds.map(seed => town_history(seed)).join("")) == 1_006_919_361
 }

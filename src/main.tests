@@ -1,6 +1,8 @@
 // These tests run the real main on a simulated machine.
 import server/scenarios { becomes_true, run_command, start_command }
 
+const town_9_quit: [u8] = embed "golden/town_9_quit.txt"
+
 test "a seed has to be a number in range" with scenarios {
   scenarios.run(main, autostart: false, () => {
     expect run_command("--seed 4294967295").exit_code == 0
@@ -56,5 +58,11 @@ test "quit and the end of input pay the week's rent, unless the player is in deb
     output = transcript(7, input)
     expect final_accounts(output) == accounts
     expect output.contains("\nYou hand in the keys, and the crusher takes what's left.\n")
+  })
+}
+
+test "town 9 opens and closes as it always has, with 193 swaps" with scenarios {
+  scenarios.run(main, autostart: false, () => {
+    expect transcript(9, "quit\n") == town_9_quit.utf8_lossy()
   })
 }
