@@ -68,7 +68,8 @@ Cash and hours
 
 The proofs begin once a line has been read as a command, and end before the answer is worded. They're
 about calls that return: indexes and arithmetic that aren't proved safe are checked at run time. They
-take the table of parts, a hull's scrap value and the calendar as given.
+take the table of parts, a hull's scrap value and the calendar as given, and a maker's first model to
+be its first in the catalog.
 
 The compiler also checks that only trials, manuals, the paper and the final reckoning ask what really
 fits, and that only a bid opens a rival's.
@@ -81,6 +82,7 @@ fits, and that only a bid opens a rival's.
   week's town and prices.
 - What a manual teaches, that each one that's sold lists all nine parts, and that a first model's weak
   spot is never told.
+- That the catalog is in order of launch.
 - That the notebook draws its conclusions and keeps them, and that the rumors are true.
 - How the town ages: who calls, for what and for how long, and which cars leave the road.
 - That the end of input is taken as `quit`, and that a seed replays.

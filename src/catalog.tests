@@ -36,3 +36,7 @@ test "parts are shared within makers and between them, but most pairs don't fit"
 
   expect within > 50 and between > 20 and misfits > 3 * (within + between)
 }
+
+test "the catalog is in order of launch, so a maker's first model is its oldest" (seed: u32) {
+  expect catalog_for(seed).models.map(model => model.first_year).is_sorted()
+}
