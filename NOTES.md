@@ -14,6 +14,10 @@ None.
 8. No week's rent is paid twice, and only rent can put me in debt.
 9. A refused manual costs nothing, and teaches nothing.
 10. A seed gives the same town from one version to the next, since a kept game depends on it.
+11. Every dollar from parts or scrap is credited to exactly one wreck, and only to one that had a part
+    or hull in that deal.
+12. Bolting never makes, loses or copies a part, and none is sold twice, however often it's moved.
+13. Every part in a rebuilt assembly fits the car that it's sold for.
 
 ## Other rules
 - A turn is one week of each season. The lease is 15 years, and the score is the cash that's left.
@@ -31,7 +35,26 @@ None.
 - An assembly fits only if its components do. The notebook works that out, and follows chains of swaps.
 - The notes keep all that's been learned, even about models that have no cars in town.
 - A ruined part can't be pulled or sold, but the good components on it can. Nothing can be put back
-  on a hull or an assembly.
+  on a hull.
+- `bolt` moves a component onto a shelved assembly that lacks one, if it's known to fit the assembly's
+  model. A loose one takes 1 hour and frees its slot. One on a top hull or another shelved assembly
+  takes 2, and needs no free slot.
+- `bolt` with no place takes one that's known to fit: the loose one in the lowest slot, or else that of
+  the first top hull from A to D. It never robs a shelved assembly, or picks by the hours that are left.
+- `bolt` gives the first refusal that applies: a badly written line, a part that no assembly carries, a
+  slot without that assembly, an assembly that has the part, no such part to be had, a fit that's
+  unknown or known to be bad, and too few hours.
+- `try PART PLACE SLOT` is a trial on the model of that slot's assembly, even a complete one, or one whose
+  hull is gone. It first refuses a part that no assembly carries, and a slot without that assembly.
+  Only the help and `bolt` tell of it: the line for a badly written `try` names just calls and stacks.
+- A rebuilt assembly is one piece, named after the wreck of its engine, nose or door, and selling it is
+  one sale, which is that wreck's. A bolted component that's tried, pulled, sold or bolted by itself is
+  named after its own wreck, which gets the money.
+- When a rebuilt assembly is sold, each bolted component earns its own wreck a share by usual price,
+  rounded down by itself even if two came from one wreck. The assembly's wreck gets the rest. As scrap,
+  the piece is weighed whole, and the sum is shared in the same way by weight.
+- The Earned, Parts, Scrap and Profit columns use those shares, and "Now at" lists a slot for every wreck
+  that has a part in it.
 - `sell` with no place takes the uncovered part that fetches most, and prefers the shelf in a tie. If
   there's no time to pull that part, it's refused, and doesn't settle for a cheaper one.
 - `bid` with no stack takes the lowest that holds nothing a caller is waiting for, if there is one, or
