@@ -47,7 +47,7 @@ fn sale_line(game: Game, sale: Sale) -> Text {
     ", into someone's {game.catalog.models[sale.buyer].name}"
   }
 
-  "{date_of(sale.week)}: {dollars(sale.price)} for the {car_name(game, wreck.model, wreck.year)}'s {sale.parts[0].name}{buyer}"
+  "{date_of(sale.week)}: {dollars(sale.price)} for the {car_name(game, wreck.model, wreck.year)}'s {sale.parts[0].kind.name}{buyer}"
 }
 
 fn accounts(game: Game) -> Text {

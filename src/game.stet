@@ -6,7 +6,9 @@ import ./catalog { Catalog, ModelId }
 import ./notebook { Notebook }
 import ./parts { Kind }
 import ./town { Call, Town, count_of, count_served }
-import ./yard { Crushing, Piece, Place, Sale, Slot, Spot, Stack, Wreck, WreckId, Yard, shelf_size }
+import ./yard {
+  Crushing, Piece, Place, Sale, Slot, Spot, Stack, Wreck, WreckId, Yard, kinds_of, shelf_size,
+}
 
 pub const starting_cash = 1500
 pub const rent = 150
@@ -65,8 +67,8 @@ pub type Game {
 
   // Everything that was ever sold fits the car that it was sold for.
   claim every sale in @yard.sales {
-    every kind in sale.parts {
-      @catalog.shares(kind, @yard.wrecks[sale.wreck].model, sale.buyer)
+    every part in sale.parts {
+      @catalog.shares(part.kind, @yard.wrecks[part.wreck].model, sale.buyer)
     }
   }
 
@@ -317,7 +319,7 @@ pub fn Game.pull(edit self, kind: Kind, place: Place) -> Slot {
   claim succeeds == (was.hours >= kind.hours and was.yard.can_pull(kind, place))
   claim if succeeds {
     was.yard.reach(kind, place) returns piece
-      and @yard.has_moved(was.yard, piece.wreck, piece.parts, :shelved(result))
+      and @yard.has_moved(was.yard, piece.parts, :shelved(result))
       and identical(self, Game { ..was, yard: @yard, hours: was.hours - kind.hours })
   }
 
@@ -336,7 +338,7 @@ pub fn Game.crush(edit self, place: Place) -> Crushing {
   claim if succeeds {
     was.yard.uncovered(place) returns (id, spot)
       and @cash == was.cash + was.yard.wrecks[id].scrap_value(spot, was.scrap_price)
-      and @yard.has_moved(was.yard, id, result.parts, :scrapped)
+      and @yard.has_moved(was.yard, result.parts, :scrapped)
       and (@hours, result.week) == (was.hours - work, was.week)
   }
 
@@ -383,7 +385,7 @@ pub fn Game.sell(edit self, number: Int, place: Place) -> Sale {
       car.model == result.buyer
         and car.request is some(request)
         and request.number == number
-        and result.parts.has(request.kind)
+        and kinds_of(result.parts).has(request.kind)
     }
   }
 
@@ -407,7 +409,7 @@ pub fn Game.sell(edit self, number: Int, place: Place) -> Sale {
       and (result.wreck, result.parts) == (piece.wreck, piece.parts)
       and result.price == worth_to(call, was.yard.wrecks[piece.wreck], piece.spot)
       and @hours == was.hours - if place is :shelf(_) { 0 } else { piece.kind.hours }
-      and @town.has_only_served(was.town, number, result.parts)
+      and @town.has_only_served(was.town, number, kinds_of(result.parts))
   }
 
   call = @call(number)
@@ -419,8 +421,9 @@ pub fn Game.sell(edit self, number: Int, place: Place) -> Sale {
   }
 
   @check_hours(hours_to_sell(piece))
-  sale = @yard.sell(piece.kind, place, call.car.model, price_for(call, piece.parts), @week)
-  @town.serve(number, sale.parts)
+  kinds = kinds_of(piece.parts)
+  sale = @yard.sell(piece.kind, place, call.car.model, price_for(call, kinds), @week)
+  @town.serve(number, kinds)
   @hours -= hours_to_sell(piece)
   @cash += sale.price
   sale

@@ -133,8 +133,10 @@ pub fn fitting_lots(game: Game, call: Call) -> List<Int> {
 pub fn last_crushed(game: Game, call: Call) -> Int? {
   kind = call.request.kind
   game.yard.crushings.last_where(crushing => {
-    donor = game.yard.wrecks[crushing.wreck].model
-    crushing.parts.has(kind) and game.notebook.verdict(kind, donor, call.car.model) is :fits
+    crushing.parts.any(part => {
+      part.kind == kind
+        and game.notebook.verdict(kind, game.yard.wrecks[part.wreck].model, call.car.model) is :fits
+    })
   })?.week
 }
 

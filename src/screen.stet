@@ -133,7 +133,7 @@ fn shelf(game: Game) -> Text {
     rows.push([
       "{holding.place}",
       car_name(game, wreck.model, wreck.year),
-      piece_name(wreck.parts_at(holding.spot)),
+      piece_name(game.yard.parts_at(holding.wreck, holding.spot)),
       market(game, wreck, holding.spot),
     ])
   }

@@ -153,8 +153,8 @@ test "the page shows every hull and slot as it is, and the room that's left" (se
     }
 
     for slot in 1..=10 {
-      for wreck in game.yard.wrecks {
-        parts = Kind.all.filter(kind => wreck.spot(kind) == :shelved(slot))
+      for id, wreck in game.yard.wrecks {
+        parts = wreck.parts_at(:shelved(slot)).map(kind => yard.Part { wreck: id, kind })
         if parts.is_empty() { continue }
         car = car_name(game, wreck.model, wreck.year)
         slots.push("S{slot} {car} {piece_name(parts)} {takers_of(game, wreck, :shelved(slot))}")
@@ -201,8 +201,10 @@ fn check_leads(game: Game, call: Call, words: [Str]) {
   })
 
   crushings = game.yard.crushings.filter(crushing => {
-    crushing.parts.has(call.request.kind)
-      and has_part(game, call, game.yard.wrecks[crushing.wreck], :scrapped, :fits)
+    crushing.parts.any(part => {
+      part.kind == call.request.kind
+        and has_part(game, call, game.yard.wrecks[part.wreck], :scrapped, :fits)
+    })
   })
 
   if not fitting.is_empty() {

@@ -175,7 +175,7 @@ fn crush(edit game: Game, place: Place) -> Text {
     return paragraph("The {piece_name(crushing.parts)} goes for {price} as scrap.")
   }
 
-  lost = crushing.parts.sum(kind => kind.price)
+  lost = crushing.parts.sum(part => part.kind.price)
   regret = if lost > 0 { ", with {dollars(lost)} of parts still on it" } else { ", picked clean" }
   paragraph("CRUNCH. The {wreck_name(game, crushing.wreck)} goes for {price}{regret}.")
 }

@@ -4,6 +4,7 @@ import unicode/wrapping
 import ./catalog { ModelId }
 import ./game { Game }
 import ./parts { Kind }
+import ./yard { Part }
 
 pub const page_width = 80
 
@@ -24,8 +25,8 @@ pub fn in_prose(words: [Text]) -> Text {
 }
 
 // Describes a part and its components, which come after it, as in "door with mirror".
-pub fn piece_name(parts: [Kind]) -> Text {
-  names: List<Text> = parts.map(kind => copy kind.name)
+pub fn piece_name(parts: [Part]) -> Text {
+  names: List<Text> = parts.map(part => copy part.kind.name)
   if names.size == 1 { names[0] } else { "{names[0]} with {in_prose(names[1..])}" }
 }
 
@@ -51,5 +52,8 @@ test dollars {
   -1250 => "-$1,250"
 }
 
-expect piece_name([:gearbox]) == "gearbox"
-expect piece_name([:nose, :radiator, :headlamp]) == "nose with radiator and headlamp"
+test "a piece is named with its components" {
+  nose = [Kind.nose, :radiator, :headlamp].map(kind => Part { wreck: 0, kind })
+  expect piece_name(nose) == "nose with radiator and headlamp"
+  expect piece_name([Part { wreck: 0, kind: :gearbox }]) == "gearbox"
+}

@@ -69,43 +69,37 @@ spec fn Wreck.is_one_piece(self, a: Kind, b: Kind) -> Bool {
   }
 }
 
-// Moves a part, and the components that are still on it.
-fn Wreck.relocate(edit self, kind: Kind, to: Spot) {
-  spec was = old self
-  claim every each_kind: Kind {
-    @spot(each_kind)
-      == if kind.includes(each_kind) and was.spot(each_kind) == was.spot(kind) {
-        to
-      } else {
-        was.spot(each_kind)
-      }
-  }
+// One part of one wreck, wherever it is now.
+pub data Part { wreck: WreckId, kind: Kind }
 
-  from = @spot(kind)
-  for inner in Kind.all {
-    if kind.includes(inner) and @spot(inner) == from { @spots[Int(inner)] = to }
+pub fn kinds_of(parts: [Part]) -> List<Kind> { parts.map(part => part.kind) }
+
+fn relocate(edit wrecks: List<Wreck>, parts: [Part], to: Spot) {
+  claim are_moved(wrecks, old wrecks, parts, to)
+
+  for part in parts { wrecks[part.wreck].spots[Int(part.kind)] = to }
+}
+
+spec fn are_moved(wrecks: [Wreck], was: [Wreck], parts: [Part], to: Spot) -> Bool {
+  wrecks.size == was.size and every id, wreck in was {
+    every kind: Kind {
+      wrecks[id].spot(kind) == if lists(parts, id, kind) { to } else { wreck.spot(kind) }
+    }
   }
 }
 
-fn Wreck.scrap(edit self, spot: Spot) {
-  spec was = old self
-  claim every kind: Kind {
-    @spot(kind) == if was.spot(kind) == spot { :scrapped } else { was.spot(kind) }
-  }
-
-  for edit each_spot in @spots {
-    if each_spot == spot { each_spot = :scrapped }
-  }
+pub spec fn lists(parts: [Part], id: Int, kind: Kind) -> Bool {
+  any part in parts { part.wreck == id and part.kind == kind }
 }
 
-// A part that can be got at. `parts` lists it, and any components that are still on it.
-pub data Piece { wreck: WreckId, kind: Kind, spot: Spot, parts: List<Kind> }
+// A part that can be got at. `parts` lists it, and then any components that are on it.
+pub data Piece { wreck: WreckId, kind: Kind, spot: Spot, parts: List<Part> }
 
-// One sale: `parts` of a wreck, which went into a car of the model `buyer`.
-pub data Sale { wreck: WreckId, parts: List<Kind>, buyer: ModelId, price: Int, week: Int }
+// One sale: a wreck's part and any components on it, which went into a car of the model `buyer`.
+pub data Sale { wreck: WreckId, parts: List<Part>, buyer: ModelId, price: Int, week: Int }
 
 // One trip to the crusher, with a hull or with something from the shelf.
-pub data Crushing { wreck: WreckId, is_hull: Bool, parts: List<Kind>, price: Int, week: Int }
+pub data Crushing { wreck: WreckId, is_hull: Bool, parts: List<Part>, price: Int, week: Int }
 
 pub type Refusal =
   | nothing_at(Place)
@@ -189,14 +183,15 @@ pub type Yard {
   // No part is in two sales, whether alone or inside an assembly.
   claim every i, sale in @sales {
     every j, other in @sales {
-      if i != j and sale.wreck == other.wreck {
-        every kind in sale.parts { not other.parts.has(kind) }
+      if i != j {
+        every part in sale.parts { not other.parts.has(part) }
       }
     }
   }
   claim every sale in @sales {
-    sale.wreck < @wrecks.size
-      and every kind in sale.parts { @wrecks[sale.wreck].spot(kind) is :sold }
+    sale.wreck < @wrecks.size and every part in sale.parts {
+      part.wreck < @wrecks.size and @wrecks[part.wreck].spot(part.kind) is :sold
+    }
   }
 
   // What's sold, scrapped or ruined never comes back into stock, and no sale is forgotten.
@@ -249,13 +244,9 @@ spec fn Yard.is_flattened(self, id: Int) -> Bool {
   any crushing in @crushings { crushing.is_hull and crushing.wreck == id }
 }
 
-// Returns true if these parts of one wreck have gone to a spot, and all others are where they were.
-pub spec fn Yard.has_moved(self, was: Yard, from: Int, parts: [Kind], to: Spot) -> Bool {
-  @wrecks.size == was.wrecks.size and every id, wreck in was.wrecks {
-    every kind: Kind {
-      @wrecks[id].spot(kind) == if id == from and parts.has(kind) { to } else { wreck.spot(kind) }
-    }
-  }
+// Returns true if these parts have gone to a spot, and all others are where they were.
+pub spec fn Yard.has_moved(self, was: Yard, parts: [Part], to: Spot) -> Bool {
+  are_moved(@wrecks, was.wrecks, parts, to)
 }
 
 spec fn Yard.is_buried(self, id: Int) -> Bool {
@@ -305,6 +296,11 @@ pub fn Yard.uncovered(self, place: Place) -> (WreckId, Spot) {
   }
 }
 
+// Returns all that's on a wreck's hull or in its slot, with an assembly before its components.
+pub fn Yard.parts_at(self, id: WreckId, spot: Spot) -> List<Part> {
+  @wrecks[id].parts_at(spot).map(kind => Part { wreck: id, kind })
+}
+
 pub fn Yard.reach(self, kind: Kind, place: Place) -> Piece {
   claim succeeds == (@uncovered(place) returns (id, spot) and @wrecks[id].spot(kind) == spot)
   claim if succeeds {
@@ -312,17 +308,17 @@ pub fn Yard.reach(self, kind: Kind, place: Place) -> Piece {
   }
 
   claim if succeeds {
-    every part: Kind {
+    every part: Part {
       result.parts.has(part)
-        == ((part == kind or part.assembly == kind)
-          and @wrecks[result.wreck].spot(part) == result.spot)
+        == ((part.kind == kind or part.kind.assembly == kind)
+          and part.wreck == result.wreck
+          and @wrecks[part.wreck].spot(part.kind) == result.spot)
     }
   }
 
   (id, spot) = @uncovered(place)
-  wreck = @wrecks[id]
-  if wreck.spot(kind) != spot { fail Refusal.no_such_part(kind, place) }
-  parts = Kind.all.filter(inner => kind.includes(inner) and wreck.spot(inner) == spot)
+  if @wrecks[id].spot(kind) != spot { fail Refusal.no_such_part(kind, place) }
+  parts = @parts_at(id, spot).filter(part => kind.includes(part.kind))
   Piece { wreck: id, kind, spot, parts }
 }
 
@@ -378,7 +374,7 @@ pub fn Yard.pull(edit self, kind: Kind, place: Place) -> Slot {
   // Just the piece that was named moves, and all of it ends up in the slot.
   claim if succeeds {
     (old self).reach(kind, place) returns piece
-      and @has_moved(old self, piece.wreck, piece.parts, :shelved(result))
+      and @has_moved(old self, piece.parts, :shelved(result))
   }
 
   piece = @reach(kind, place)
@@ -387,7 +383,7 @@ pub fn Yard.pull(edit self, kind: Kind, place: Place) -> Slot {
   if piece.spot is :shelved(_) and not is_in_assembly { fail Refusal.already_shelved(kind) }
 
   slot = @free_slot() else fail Refusal.shelf_full
-  @wrecks[piece.wreck].relocate(kind, :shelved(slot))
+  relocate(edit @wrecks, piece.parts, :shelved(slot))
   slot
 }
 
@@ -409,7 +405,10 @@ pub fn Yard.sell(
   week: Int,
 ) -> Sale {
   claim if fails { identical(self, old self) }
-  claim if succeeds { @sales == old @sales + [result] and result.parts.has(kind) }
+  claim if succeeds {
+    @sales == old @sales + [result] and lists(result.parts, result.wreck, kind)
+  }
+
   claim if (old self).reach(kind, place) returns piece {
     succeeds and result == Sale { wreck: piece.wreck, parts: piece.parts, buyer, price, week }
   }
@@ -420,15 +419,14 @@ pub fn Yard.sell(
   claim if succeeds {
     every id, wreck in old @wrecks {
       every part: Kind {
-        (@wrecks[id].spot(part) != wreck.spot(part))
-          == (id == result.wreck and result.parts.has(part))
+        (@wrecks[id].spot(part) != wreck.spot(part)) == lists(result.parts, id, part)
       }
     }
   }
 
   piece = @reach(kind, place)
   sale = Sale { wreck: piece.wreck, parts: piece.parts, buyer, price, week }
-  @wrecks[piece.wreck].relocate(kind, :sold)
+  relocate(edit @wrecks, piece.parts, :sold)
   @sales.push(sale)
   sale
 }
@@ -450,9 +448,9 @@ pub fn Yard.crush(edit self, place: Place, per_tonne: Size, week: Int) -> Crushi
   claim if succeeds {
     (old self).uncovered(place) returns (id, spot)
       and result.wreck == id
-      and result.parts == (old @wrecks)[id].parts_at(spot)
+      and result.parts == (old self).parts_at(id, spot)
       and result.price == (old @wrecks)[id].scrap_value(spot, per_tonne)
-      and @has_moved(old self, id, result.parts, :scrapped)
+      and @has_moved(old self, result.parts, :scrapped)
   }
 
   // The only hull that goes is the top one of the stack that was named.
@@ -464,17 +462,16 @@ pub fn Yard.crush(edit self, place: Place, per_tonne: Size, week: Int) -> Crushi
   }
 
   (id, spot) = @uncovered(place)
-  wreck = @wrecks[id]
-  price = wreck.scrap_value(spot, per_tonne)
+  price = @wrecks[id].scrap_value(spot, per_tonne)
   crushing = Crushing {
     wreck: id,
     is_hull: spot is :on_hull,
-    parts: wreck.parts_at(spot),
+    parts: @parts_at(id, spot),
     price,
     week,
   }
 
-  @wrecks[id].scrap(spot)
+  relocate(edit @wrecks, crushing.parts, :scrapped)
   if place is :top(stack) | :level(stack, _) { _ = @stacks[Int(stack)].pop() }
   @crushings.push(crushing)
   crushing

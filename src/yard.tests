@@ -44,11 +44,11 @@ test "an assembly brings the components that are still on it, and can be taken a
   var yard = yard_with(1)
   expect yard.pull(:starter, :top(:a)) == 1
   expect yard.pull(:engine, :top(:a)) == 2
-  expect yard.reach(:engine, :shelf(2)).parts == [:engine, :alternator]
+  expect kinds_of(yard.reach(:engine, :shelf(2)).parts) == [:engine, :alternator]
   expect yard.pull(:alternator, :top(:a)) fails :no_such_part(:alternator, _)
 
   expect yard.pull(:alternator, :shelf(2)) == 3
-  expect yard.reach(:engine, :shelf(2)).parts == [:engine]
+  expect kinds_of(yard.reach(:engine, :shelf(2)).parts) == [:engine]
   expect yard.pull(:alternator, :shelf(3)) fails :already_shelved(:alternator)
   expect yard.pull(:engine, :shelf(2)) fails :already_shelved(:engine)
 }
@@ -65,7 +65,7 @@ test "a component that went with its assembly can't be sold again" {
   var yard = yard_with(1)
   place = each(Place.top(:a), :shelf(1))
   if place is :shelf(_) { _ = yard.pull(:nose, :top(:a)) }
-  expect yard.sell(:nose, place, 0, 470, 1).parts == [:nose, :radiator, :headlamp]
+  expect kinds_of(yard.sell(:nose, place, 0, 470, 1).parts) == [:nose, :radiator, :headlamp]
   expect yard.sell(:radiator, place, 0, 140, 1) fails _
   expect yard.sell(:nose, place, 0, 470, 1) fails _
   expect yard.sales.size == 1
@@ -74,7 +74,7 @@ test "a component that went with its assembly can't be sold again" {
 test "an assembly goes without a component that was already sold" {
   var yard = yard_with(1)
   _ = yard.sell(:mirror, :top(:a), 0, 70, 1)
-  expect yard.sell(:door, :top(:a), 0, 190, 1).parts == [:door]
+  expect kinds_of(yard.sell(:door, :top(:a), 0, 190, 1).parts) == [:door]
 }
 
 test "a buried wreck can't be sold from or crushed" {
@@ -89,8 +89,16 @@ test "the crusher pays by weight, and spares what was pulled" {
   _ = yard.pull(:engine, :top(:a))
   expect yard.crush(:top(:a), 200, 1).price == 134
   expect yard.hulls(:a).is_empty()
-  expect yard.reach(:engine, :shelf(1)).parts == [:engine, :alternator, :starter]
+  expect kinds_of(yard.reach(:engine, :shelf(1)).parts) == [:engine, :alternator, :starter]
 
   expect yard.crush(:shelf(1), 200, 1).price == 36
   expect yard.crush(:shelf(1), 200, 1) fails :nothing_at(:shelf(1))
+}
+
+test "a sale and a crushing say which wreck each part came from" {
+  var yard = yard_with(2)
+  door = [Part { wreck: 1, kind: :door }, Part { wreck: 1, kind: :mirror }]
+  expect yard.sell(:door, :top(:a), 0, 260, 1).parts == door
+  expect yard.crush(:top(:a), 200, 1).parts.map(part => part.wreck) == [1; 7]
+  expect yard.crush(:top(:a), 200, 1).parts.map(part => part.wreck) == [0; 9]
 }
