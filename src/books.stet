@@ -6,12 +6,8 @@ import ./parts { Kind }
 import ./wording { banner, car_name, columns, dollars, paragraph, piece_name, short_year }
 import ./yard { Sale, WreckId }
 
-fn scrap_takings(game: Game, id: WreckId) -> Int {
-  game.yard.crushings.sum(crushing => if crushing.wreck == id { crushing.price } else { 0 })
-}
-
 fn profit(game: Game, id: WreckId) -> Int {
-  game.yard.takings(id) + scrap_takings(game, id) - game.yard.wrecks[id].paid
+  game.yard.takings(id) + game.yard.scrap_takings(id) - game.yard.wrecks[id].paid
 }
 
 // Returns every wreck, with the most profitable first.
@@ -30,7 +26,7 @@ fn wreck_table(game: Game, ids: [WreckId]) -> Text {
       short_year(year_of(wreck.bought_week)),
       dollars(wreck.paid),
       dollars(game.yard.takings(id)),
-      dollars(scrap_takings(game, id)),
+      dollars(game.yard.scrap_takings(id)),
       dollars(profit(game, id)),
       held.filter(holding => holding.wreck == id).map(holding => "{holding.place}").join(" "),
     ])

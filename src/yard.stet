@@ -1,6 +1,7 @@
 // The stacks of hulls, the shelf, and what has become of every part that came through the gate.
 import ./catalog { ModelId }
 import ./parts { Kind, kind_count }
+import ./shares { Share, accounts_for, credit_to, split }
 import ./town { Fate }
 
 pub table Stack | letter: Str {
@@ -96,10 +97,24 @@ pub spec fn lists(parts: [Part], id: Int, kind: Kind) -> Bool {
 pub data Piece { wreck: WreckId, kind: Kind, spot: Spot, parts: List<Part> }
 
 // One sale: a wreck's part and any components on it, which went into a car of the model `buyer`.
-pub data Sale { wreck: WreckId, parts: List<Part>, buyer: ModelId, price: Int, week: Int }
+pub data Sale {
+  wreck: WreckId,
+  parts: List<Part>,
+  buyer: ModelId,
+  price: Int,
+  shares: List<Share>,
+  week: Int,
+}
 
 // One trip to the crusher, with a hull or with something from the shelf.
-pub data Crushing { wreck: WreckId, is_hull: Bool, parts: List<Part>, price: Int, week: Int }
+pub data Crushing {
+  wreck: WreckId,
+  is_hull: Bool,
+  parts: List<Part>,
+  price: Int,
+  shares: List<Share>,
+  week: Int,
+}
 
 pub type Refusal =
   | nothing_at(Place)
@@ -192,6 +207,16 @@ pub type Yard {
     sale.wreck < @wrecks.size and every part in sale.parts {
       part.wreck < @wrecks.size and @wrecks[part.wreck].spot(part.kind) is :sold
     }
+  }
+
+  // Every dollar of a deal is credited to one wreck, which had a part or its hull in that deal.
+  claim every sale in @sales {
+    accounts_for(sale.shares, sale.price, sale.wreck, sale.parts)
+      and any part in sale.parts { part.wreck == sale.wreck }
+  }
+  claim every crushing in @crushings {
+    accounts_for(crushing.shares, crushing.price, crushing.wreck, crushing.parts)
+      and (crushing.is_hull or any part in crushing.parts { part.wreck == crushing.wreck })
   }
 
   // What's sold, scrapped or ruined never comes back into stock, and no sale is forgotten.
@@ -401,7 +426,7 @@ pub fn Yard.sell(
   kind: Kind,
   place: Place,
   buyer: ModelId,
-  price: Int,
+  price: Size,
   week: Int,
 ) -> Sale {
   claim if fails { identical(self, old self) }
@@ -410,7 +435,9 @@ pub fn Yard.sell(
   }
 
   claim if (old self).reach(kind, place) returns piece {
-    succeeds and result == Sale { wreck: piece.wreck, parts: piece.parts, buyer, price, week }
+    shares = split(price, piece.wreck, piece.parts, :price)
+    succeeds
+      and result == Sale { wreck: piece.wreck, parts: piece.parts, buyer, price, shares, week }
   }
 
   claim @stacks == old @stacks
@@ -425,7 +452,8 @@ pub fn Yard.sell(
   }
 
   piece = @reach(kind, place)
-  sale = Sale { wreck: piece.wreck, parts: piece.parts, buyer, price, week }
+  shares = split(price, piece.wreck, piece.parts, :price)
+  sale = Sale { wreck: piece.wreck, parts: piece.parts, buyer, price, shares, week }
   relocate(edit @wrecks, piece.parts, :sold)
   @sales.push(sale)
   sale
@@ -463,21 +491,19 @@ pub fn Yard.crush(edit self, place: Place, per_tonne: Size, week: Int) -> Crushi
 
   (id, spot) = @uncovered(place)
   price = @wrecks[id].scrap_value(spot, per_tonne)
-  crushing = Crushing {
-    wreck: id,
-    is_hull: spot is :on_hull,
-    parts: @parts_at(id, spot),
-    price,
-    week,
-  }
-
-  relocate(edit @wrecks, crushing.parts, :scrapped)
+  parts = @parts_at(id, spot)
+  shares = split(price, id, parts, :weight)
+  crushing = Crushing { wreck: id, is_hull: spot is :on_hull, parts, price, shares, week }
+  relocate(edit @wrecks, parts, :scrapped)
   if place is :top(stack) | :level(stack, _) { _ = @stacks[Int(stack)].pop() }
   @crushings.push(crushing)
   crushing
 }
 
 // Returns what customers have paid for a wreck's parts.
-pub fn Yard.takings(self, id: WreckId) -> Int {
-  @sales.sum(sale => if sale.wreck == id { sale.price } else { 0 })
+pub fn Yard.takings(self, id: WreckId) -> Int { @sales.sum(sale => credit_to(id, sale.shares)) }
+
+// Returns what the crusher has paid for a wreck's hull and parts.
+pub fn Yard.scrap_takings(self, id: WreckId) -> Int {
+  @crushings.sum(crushing => credit_to(id, crushing.shares))
 }
