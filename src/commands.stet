@@ -12,6 +12,7 @@ pub type Command =
   | sell(call: Int, Place?)
   | try_on_caller(call: Int, Place)
   | try_on_hull(Kind, Place, host: Stack)
+  | try_on_assembly(Kind, Place, host: Slot)
   | manual(model: Text)
   | town(model: Text?)
   | notes(topic: Text?)
@@ -75,8 +76,11 @@ fn parse_arguments(verb: Verb, words: [Str]) -> Command? {
     (:sell, [call]) => :sell(try call.to_int(), none)
     (:sell, [call, place]) => :sell(try call.to_int(), try parse_place(place))
     (:trial, [call, place]) => :try_on_caller(try call.to_int(), try parse_place(place))
-    (:trial, [kind, place, host]) =>
-      :try_on_hull(try parse_kind(kind), try parse_place(place), try Stack.from_name(host))
+    (:trial, [kind, place, host]) => match try parse_place(host) {
+      :top(stack) => :try_on_hull(try parse_kind(kind), try parse_place(place), stack)
+      :shelf(slot) => :try_on_assembly(try parse_kind(kind), try parse_place(place), slot)
+      :level(_, _) => none
+    }
     (:pull, [kind, place]) => :pull(try parse_kind(kind), try parse_place(place))
     (:move, [from, to]) => :move(try Stack.from_name(from), try Stack.from_name(to))
     (:crush, [place]) => :crush(try parse_place(place))

@@ -6,6 +6,7 @@ test parse {
   "sell 12 S10"       => :sell(12, :shelf(10))
   "try 3 b"           => :try_on_caller(3, :top(:b))
   "try alt s1 d"      => :try_on_hull(:alternator, :shelf(1), :d)
+  "try alt a s10"     => :try_on_assembly(:alternator, :top(:a), 10)
   "pull engine A2"    => :pull(:engine, :level(:a, 2))
   "move a b"          => :move(:a, :b)
   "crush d"           => :crush(:top(:d))
@@ -29,6 +30,8 @@ test "a bad number, place or part is a mistake" {
     "crush é",
     "pull wheel a",
     "move a s1",
+    "try door a b1",
+    "try mirror a s11",
     "next 3",
     "manual",
   )

@@ -487,6 +487,23 @@ pub fn Game.try_on_hull(edit self, kind: Kind, place: Place, host: Stack) -> Tri
   @try_on(kind, place, @yard.wrecks[id].model)
 }
 
+pub fn Game.try_on_assembly(edit self, kind: Kind, place: Place, slot: Slot) -> Trial {
+  // The part is tried on the model that the slot's assembly came from.
+  spec was = old self
+  claim if succeeds {
+    was.yard.assembly_for(kind, slot) returns assembly
+      and @has_tried(was, kind, place, was.yard.wrecks[assembly.wreck].model, result)
+  }
+
+  claim if was.yard.assembly_for(kind, slot) returns assembly
+      and was.can_try(kind, place, was.yard.wrecks[assembly.wreck].model) {
+    succeeds
+  }
+
+  assembly = @yard.assembly_for(kind, slot)
+  @try_on(kind, place, @yard.wrecks[assembly.wreck].model)
+}
+
 fn Game.try_on(edit self, kind: Kind, place: Place, host: ModelId) -> Trial {
   claim if succeeds {
     result.fits == @catalog.shares(result.kind, result.donor, result.host)

@@ -7,6 +7,7 @@ You work one week of each season, so the town ages a year in four turns.
                    takes as long as pulling it. Off the shelf, it takes no time.
   try 7 A          Try the part at A on caller 7's car.                     2 h
   try door S1 B    Try the door in slot S1 on the hull at B.                2 h
+  try mirror A S1  Try the mirror at A on the door in slot S1.              2 h
   manual wren      Learn what a model shares with its maker's          $90, 3 h
                    earlier ones. Only a trial finds a swap between makers.
   pull engine A    Move a part to the shelf, from a hull or an assembly.  1-4 h

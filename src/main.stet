@@ -14,7 +14,13 @@ import ./session
 claim never uses Catalog.fits except [Notebook.compare, newspaper.news, books.reckoning]
 
 // The notebook only learns from a trial or a manual, and only a bid opens a rival's.
-claim never uses Notebook.compare except [Game.try_on_caller, Game.try_on_hull, Game.buy_manual]
+claim never uses Notebook.compare except [
+  Game.try_on_caller,
+  Game.try_on_hull,
+  Game.try_on_assembly,
+  Game.buy_manual,
+]
+
 claim never uses Lot.bid except [Game.bid]
 
 // Run a car salvage yard, where parts secretly fit several models.

@@ -91,6 +91,10 @@ fn perform(edit game: Game, command: Command) -> Text {
       trial = game.try_on_hull(kind, place, host)
       trial_story(game, trial)
     }
+    :try_on_assembly(kind, place, host) => {
+      trial = game.try_on_assembly(kind, place, host)
+      trial_story(game, trial)
+    }
     :manual(name) => {
       model = model_named(game, name)
       game.buy_manual(model)
@@ -223,6 +227,7 @@ fn explain_yard(reason: yard.Refusal) -> Text {
     :same_stack => "It's already on that stack."
     :shelf_full => "The shelf is full. Sell or crush something from it first."
     :already_shelved(kind) => "That {kind.name} already has a slot of its own."
+    :not_a_component => "Only a part that an assembly carries can be bolted on."
   }
 }
 

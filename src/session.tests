@@ -5,6 +5,10 @@ import ./yard { shelf_size }
 // Plays each line, and expects its answer to begin with the text beside it.
 fn converse(seed: u32, turns: [(Str, Str)]) {
   var game = Game(seed)
+  continue_with(edit game, turns)
+}
+
+pub fn continue_with(edit game: Game, turns: [(Str, Str)]) {
   for (line, expected) in turns {
     expect (line, reply(edit game, line).first_bytes(expected.size)) == (line, expected)
   }
@@ -206,6 +210,43 @@ test "try PART PLACE STACK tries that part on the top of that stack" {
   _ = reply(edit game, "move c d")
   expect reply(edit game, "try door a c")
     .starts_with("It fits! The Corvane Zonda's door bolts straight onto the Corvane Breeze.")
+}
+
+test "try PART PLACE SLOT tries a component on a complete assembly whose hull is gone" {
+  var game = with_zondas_on([:a])
+  plant(edit game, model_named(game, "flurry"), :b)
+  continue_with(edit game, [
+    ("pull nose b", "The nose with radiator and headlamp goes on the shelf, at S1."),
+    ("pull door b", "The door with mirror goes on the shelf, at S2."),
+    ("crush b", "CRUNCH."),
+    (
+      "try radiator a s1",
+      "It fits! The Corvane Zonda's radiator bolts straight onto the Corvane Flurry.",
+    ),
+    ("try radiator a s1", "You already know that it fits.\n"),
+    ("try headlamp s1 s1", "You already know that it fits.\n"),
+    ("notes radiator", "radiator    Flurry = Zonda"),
+  ])
+  expect game.hours == 4
+}
+
+test "a trial on a slot first needs a component and its assembly, and then what any trial needs" {
+  var game = with_zondas_on([:a, :a])
+  plant(edit game, model_named(game, "flurry"), :b)
+  continue_with(edit game, [
+    ("try nose c s1", "Only a part that an assembly carries can be bolted on.\n"),
+    ("try radiator c s1", "There's nothing at S1.\n"),
+    ("pull nose b", "The nose with radiator and headlamp goes on the shelf, at S1."),
+    ("try mirror c s1", "There's no good door at S1.\n"),
+    ("try radiator c s1", "There's nothing at C.\n"),
+    ("try radiator a1 s1", "A1 is buried."),
+    ("pull radiator a", "The radiator goes on the shelf, at S2."),
+    ("try radiator a s1", "There's no good radiator at A.\n"),
+    ("try radiator s1 s2", "There's no good nose at S2.\n"),
+    ("pull engine a", "The engine"),
+    ("pull gearbox a", "The gearbox"),
+    ("try radiator s2 s1", "That takes 2 hours, and you have 1 left this week.\n"),
+  ])
 }
 
 test "only a trial that fits says how to close the deal" {

@@ -124,6 +124,7 @@ pub type Refusal =
   | same_stack
   | shelf_full
   | already_shelved(Kind)
+  | not_a_component
 
 pub type Yard {
   pub readonly wrecks: List<Wreck> = [],
@@ -345,6 +346,16 @@ pub fn Yard.reach(self, kind: Kind, place: Place) -> Piece {
   if @wrecks[id].spot(kind) != spot { fail Refusal.no_such_part(kind, place) }
   parts = @parts_at(id, spot).filter(part => kind.includes(part.kind))
   Piece { wreck: id, kind, spot, parts }
+}
+
+// Returns the engine, nose or door in a slot, which has to be one that carries this kind of part.
+pub fn Yard.assembly_for(self, component: Kind, slot: Slot) -> Piece {
+  claim succeeds == (component.assembly is some(outer) and @reach(outer, :shelf(slot)) returns _)
+  claim if succeeds {
+    component.assembly is some(outer) and result == @reach(outer, :shelf(slot))
+  }
+
+  @reach(component.assembly else fail Refusal.not_a_component, :shelf(slot))
 }
 
 pub fn Yard.receive(edit self, take wreck: Wreck, stack: Stack) {
