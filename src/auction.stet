@@ -41,7 +41,7 @@ pub fn Lot.appraise(
   spec aging =
     town.cars.count(other => other.model == car.model and other.year + 7 <= year_of(week))
   claim result.guide
-    == result.wreck.scrap_value(:on_hull, per_tonne)
+    == result.wreck.scrap_value(per_tonne)
       + car.good_parts.sum(kind => kind.price) * (4 + aging / 3) / 100
 
   var spots = [Spot.ruined; kind_count]
@@ -59,8 +59,7 @@ pub fn Lot.appraise(
 
   customers = town.cars.count(other => other.model == car.model and year_of(week) - other.year >= 7)
   percent = 4 + customers / 3
-  guide =
-    wreck.scrap_value(:on_hull, per_tonne) + car.good_parts.sum(kind => kind.price) * percent / 100
+  guide = wreck.scrap_value(per_tonne) + car.good_parts.sum(kind => kind.price) * percent / 100
 
   // Rounding down would take the lowest bid just over a quarter from the guide.
   rival_bid = max(guide * rng.between(75, 125) / 100, guide - guide / 4)

@@ -337,7 +337,7 @@ pub fn Game.crush(edit self, place: Place) -> Crushing {
   claim succeeds == (was.hours >= work and was.yard.uncovered(place) returns _)
   claim if succeeds {
     was.yard.uncovered(place) returns (id, spot)
-      and @cash == was.cash + was.yard.wrecks[id].scrap_value(spot, was.scrap_price)
+      and @cash == was.cash + was.yard.scrap_value(id, spot, was.scrap_price)
       and @yard.has_moved(was.yard, result.parts, :scrapped)
       and (@hours, result.week) == (was.hours - work, was.week)
   }

@@ -75,7 +75,7 @@ fn study(edit game: Game) {
 
 fn shop(edit game: Game, style: Style) {
   for at, lot in copy game.lots {
-    scrap = lot.wreck.scrap_value(:on_hull, game.scrap_price)
+    scrap = lot.wreck.scrap_value(game.scrap_price)
     stack = Stack.all.min_by(stack => game.yard.hulls(stack).size) else return
     amount = if style is :scrapper { scrap * 95 / 100 } else { lot.guide * 115 / 100 }
 

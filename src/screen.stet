@@ -105,7 +105,7 @@ fn hull_cells(game: Game, wreck: Wreck) -> List<Text> {
     car_name(game, wreck.model, wreck.year),
     diagram(wreck),
     market(game, wreck, :on_hull),
-    dollars(wreck.scrap_value(:on_hull, game.scrap_price)),
+    dollars(wreck.scrap_value(game.scrap_price)),
   ]
 }
 

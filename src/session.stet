@@ -228,6 +228,7 @@ fn explain_yard(reason: yard.Refusal) -> Text {
     :shelf_full => "The shelf is full. Sell or crush something from it first."
     :already_shelved(kind) => "That {kind.name} already has a slot of its own."
     :not_a_component => "Only a part that an assembly carries can be bolted on."
+    :already_on(assembly, component) => "That {assembly.name} has its {component.name} already."
   }
 }
 

@@ -34,7 +34,7 @@ pub Place is Shown {
   }
 }
 
-// Each part has just one of these. A component is inside its assembly while both have the same one.
+// Each part has just one of these. A component is on the assembly that has the same slot or hull.
 pub type Spot = ruined | on_hull | shelved(Slot) | sold | scrapped
 
 pub fn Spot.is_in_stock(self) -> Bool { self is :on_hull | :shelved(_) }
@@ -61,13 +61,6 @@ pub fn Wreck.parts_at(self, spot: Spot) -> List<Kind> {
 // Returns true if nothing has been pulled from it, sold or scrapped.
 pub spec fn Wreck.is_untouched(self) -> Bool {
   every kind: Kind { @spot(kind) is :on_hull | :ruined }
-}
-
-// Returns true if these two parts, which are in the same spot, are one or are bolted together.
-spec fn Wreck.is_one_piece(self, a: Kind, b: Kind) -> Bool {
-  a == b or any outer: Kind {
-    outer.includes(a) and outer.includes(b) and @spot(outer) == @spot(a)
-  }
 }
 
 // One part of one wreck, wherever it is now.
@@ -125,6 +118,7 @@ pub type Refusal =
   | shelf_full
   | already_shelved(Kind)
   | not_a_component
+  | already_on(assembly: Kind, Kind)
 
 pub type Yard {
   pub readonly wrecks: List<Wreck> = [],
@@ -160,30 +154,48 @@ pub type Yard {
     }
   }
 
-  // A slot holds one piece: a part of one wreck, and any components that are still on it.
+  // A slot holds one piece: a part, and at most one of each component that it carries.
   claim every id, wreck in @wrecks {
     every other_id, other in @wrecks {
       every kind: Kind {
+        if wreck.spot(kind) is :shelved(_) and other.spot(kind) == wreck.spot(kind) {
+          id == other_id
+        }
+      }
+    }
+  }
+  claim every wreck in @wrecks {
+    every other in @wrecks {
+      every kind: Kind {
         every other_kind: Kind {
           if wreck.spot(kind) is :shelved(_) and other.spot(other_kind) == wreck.spot(kind) {
-            id == other_id and wreck.is_one_piece(kind, other_kind)
+            @is_one_piece(kind, other_kind, wreck.spot(kind))
           }
         }
       }
     }
   }
 
-  // Nothing is put back on a hull or an assembly.
+  // Nothing is put back on a hull, and only bolting puts a component on an assembly.
   claim every pub method {
     every id, wreck in old @wrecks {
       every kind: Kind {
-        now = @wrecks[id].spot(kind)
-        (now is not :on_hull or wreck.spot(kind) is :on_hull)
-          and if kind.assembly is some(outer)
-              and now.is_in_stock()
-              and @wrecks[id].spot(outer) == now {
-                wreck.spot(outer) == wreck.spot(kind)
-              }
+        @wrecks[id].spot(kind) is not :on_hull or wreck.spot(kind) is :on_hull
+      }
+    }
+  }
+  claim every pub method except [bolt] {
+    every id, wreck in old @wrecks {
+      every host_id, host in old @wrecks {
+        every kind: Kind {
+          now = @wrecks[id].spot(kind)
+          if kind.assembly is some(outer)
+              and now is :shelved(_)
+              and @wrecks[host_id].spot(outer) == now {
+            host.spot(outer) == wreck.spot(kind)
+              and (id == host_id or wreck.spot(kind) is :shelved(_))
+          }
+        }
       }
     }
   }
@@ -256,6 +268,20 @@ pub spec fn Yard.is_bare(self) -> Bool {
   }
 }
 
+// Returns true if some wreck's part of this kind is in this slot.
+pub spec fn Yard.holds(self, kind: Kind, slot: Spot) -> Bool {
+  any wreck in @wrecks { wreck.spot(kind) == slot }
+}
+
+pub spec fn Yard.has_assembly(self, component: Kind, slot: Spot) -> Bool {
+  component.assembly is some(outer) and @holds(outer, slot)
+}
+
+// Returns true if these two parts, which are in this slot, are one or are bolted together.
+spec fn Yard.is_one_piece(self, a: Kind, b: Kind, slot: Spot) -> Bool {
+  a == b or ((a.assembly else a) == (b.assembly else b) and @holds(a.assembly else a, slot))
+}
+
 spec fn is_same_or_topped(lower: [WreckId], higher: [WreckId]) -> Bool {
   lower.is_prefix_of(higher) and higher.size <= lower.size + 1
 }
@@ -288,9 +314,17 @@ pub fn Yard.hulls(self, stack: Stack) -> [WreckId] { @stacks[Int(stack)] }
 
 pub fn Yard.has_room(self, stack: Stack) -> Bool { @hulls(stack).size < stack_height }
 
-// Returns the wreck whose part is in this slot.
+// Returns the wreck that the piece in this slot is named after: that of its assembly, if it has
+// one.
 pub fn Yard.shelved_in(self, slot: Slot) -> WreckId? {
-  @wrecks.find_where(wreck => wreck.spots.has(:shelved(slot)))
+  claim (result is none) == not @wrecks.any(wreck => wreck.spots.has(:shelved(slot)))
+  claim if result is some(id) { id < @wrecks.size and @wrecks[id].spots.has(:shelved(slot)) }
+
+  for kind in Kind.all {
+    if @wrecks.find_where(wreck => wreck.spot(kind) == :shelved(slot)) is some(id) { return id }
+  }
+
+  none
 }
 
 // Returns the wreck that's at a place, or that the part there came from, unless it's buried.
@@ -322,30 +356,57 @@ pub fn Yard.uncovered(self, place: Place) -> (WreckId, Spot) {
   }
 }
 
+// Returns true if this part is on the hull of wreck `id`, or else in the slot that `spot` names.
+pub spec fn Yard.is_at(self, donor: Int, kind: Kind, id: Int, spot: Spot) -> Bool {
+  @wrecks.get(donor) is some(wreck)
+    and wreck.spot(kind) == spot
+    and (donor == id or spot is :shelved(_))
+}
+
+// Returns the wreck whose part of this kind is on a hull or in a slot. Only a slot can have
+// another's.
+pub fn Yard.donor(self, kind: Kind, id: WreckId, spot: Spot) -> WreckId? {
+  claim every donor: WreckId { (result == donor) == @is_at(donor, kind, id, spot) }
+
+  if @wrecks[id].spot(kind) == spot { return id }
+  if spot is :shelved(_) { @wrecks.find_where(wreck => wreck.spot(kind) == spot) } else { none }
+}
+
 // Returns all that's on a wreck's hull or in its slot, with an assembly before its components.
 pub fn Yard.parts_at(self, id: WreckId, spot: Spot) -> List<Part> {
-  @wrecks[id].parts_at(spot).map(kind => Part { wreck: id, kind })
+  claim every part: Part { result.has(part) == @is_at(part.wreck, part.kind, id, spot) }
+
+  Kind.all.filter_map(kind => Part { wreck: try @donor(kind, id, spot), kind })
 }
 
 pub fn Yard.reach(self, kind: Kind, place: Place) -> Piece {
-  claim succeeds == (@uncovered(place) returns (id, spot) and @wrecks[id].spot(kind) == spot)
+  claim succeeds == (@uncovered(place) returns (id, spot) and @donor(kind, id, spot) is not none)
   claim if succeeds {
-    @uncovered(place) == (result.wreck, result.spot) and result.kind == kind
+    @uncovered(place) returns (id, spot)
+      and (result.kind, result.spot) == (kind, spot)
+      and @is_at(result.wreck, kind, id, spot)
   }
 
   claim if succeeds {
     every part: Part {
       result.parts.has(part)
         == ((part.kind == kind or part.kind.assembly == kind)
-          and part.wreck == result.wreck
-          and @wrecks[part.wreck].spot(part.kind) == result.spot)
+          and @is_at(part.wreck, part.kind, result.wreck, result.spot))
     }
   }
 
   (id, spot) = @uncovered(place)
-  if @wrecks[id].spot(kind) != spot { fail Refusal.no_such_part(kind, place) }
-  parts = @parts_at(id, spot).filter(part => kind.includes(part.kind))
-  Piece { wreck: id, kind, spot, parts }
+  wreck = @donor(kind, id, spot) else fail Refusal.no_such_part(kind, place)
+  Piece { wreck, kind, spot, parts: @parts_at(id, spot).filter(part => kind.includes(part.kind)) }
+}
+
+// Returns true if it has a slot of its own, and isn't on a hull or an assembly.
+pub fn Yard.is_loose(self, piece: Piece) -> Bool {
+  claim result == (piece.spot is :shelved(_) and not @has_assembly(piece.kind, piece.spot))
+
+  piece.spot is :shelved(_)
+    and not (piece.kind.assembly is some(outer)
+      and @donor(outer, piece.wreck, piece.spot) is not none)
 }
 
 // Returns the engine, nose or door in a slot, which has to be one that carries this kind of part.
@@ -356,6 +417,20 @@ pub fn Yard.assembly_for(self, component: Kind, slot: Slot) -> Piece {
   }
 
   @reach(component.assembly else fail Refusal.not_a_component, :shelf(slot))
+}
+
+// Returns that assembly only if it lacks the component.
+pub fn Yard.assembly_without(self, component: Kind, slot: Slot) -> Piece {
+  claim succeeds
+    == (@assembly_for(component, slot) returns _ and not @holds(component, :shelved(slot)))
+  claim if succeeds { result == @assembly_for(component, slot) }
+
+  assembly = @assembly_for(component, slot)
+  if @donor(component, assembly.wreck, assembly.spot) is not none {
+    fail Refusal.already_on(assembly.kind, component)
+  }
+
+  assembly
 }
 
 pub fn Yard.receive(edit self, take wreck: Wreck, stack: Stack) {
@@ -395,8 +470,7 @@ pub fn Yard.restack(edit self, from: Stack, to: Stack) -> WreckId {
 
 pub spec fn Yard.can_pull(self, kind: Kind, place: Place) -> Bool {
   @reach(kind, place) returns piece
-    and (place is not :shelf(_)
-      or (kind.assembly is some(outer) and @wrecks[piece.wreck].spot(outer) == piece.spot))
+    and (place is not :shelf(_) or @has_assembly(kind, piece.spot))
     and any slot in 1..=10 { @shelved_in(slot) is none }
 }
 
@@ -414,9 +488,7 @@ pub fn Yard.pull(edit self, kind: Kind, place: Place) -> Slot {
   }
 
   piece = @reach(kind, place)
-  wreck = @wrecks[piece.wreck]
-  is_in_assembly = kind.assembly is some(outer) and wreck.spot(outer) == piece.spot
-  if piece.spot is :shelved(_) and not is_in_assembly { fail Refusal.already_shelved(kind) }
+  if @is_loose(piece) { fail Refusal.already_shelved(kind) }
 
   slot = @free_slot() else fail Refusal.shelf_full
   relocate(edit @wrecks, piece.parts, :shelved(slot))
@@ -431,7 +503,29 @@ fn Yard.free_slot(self) -> Slot? {
   none
 }
 
-// Hands over a part, with the components that are still on it, and enters the sale in the books.
+// Moves a component onto the assembly in a slot, and returns which it was. The game sees to the
+// fit.
+pub fn Yard.bolt(edit self, kind: Kind, place: Place, slot: Slot) -> Part {
+  spec was = old self
+  claim succeeds
+    == (was.assembly_without(kind, slot) returns _ and was.reach(kind, place) returns _)
+  claim if fails { identical(self, was) }
+  claim identical(self, Yard { ..was, wrecks: @wrecks })
+
+  // Just the part that was named moves, so none is made, lost or copied.
+  claim if succeeds {
+    was.reach(kind, place) returns piece
+      and result == Part { wreck: piece.wreck, kind }
+      and @has_moved(was, [result], :shelved(slot))
+  }
+
+  _ = @assembly_without(kind, slot)
+  part = Part { wreck: @reach(kind, place).wreck, kind }
+  relocate(edit @wrecks, [part], :shelved(slot))
+  part
+}
+
+// Hands over a part, with the components that are on it, and enters the sale in the books.
 pub fn Yard.sell(
   edit self,
   kind: Kind,
@@ -470,10 +564,17 @@ pub fn Yard.sell(
   sale
 }
 
-// Returns what the crusher pays for a hull with the parts that are on it, or for a shelf's slot.
-pub fn Wreck.scrap_value(self, spot: Spot, per_tonne: Size) -> Size {
-  shell = if spot is :on_hull { @shell_kilos } else { 0 }
-  (shell + @parts_at(spot).sum(kind => kind.kilos)) * per_tonne / 1000
+fn scrap_price(kilos: Int, per_tonne: Size) -> Size { kilos * per_tonne / 1000 }
+
+// Returns what the crusher pays for the hull, with the parts that are on it.
+pub fn Wreck.scrap_value(self, per_tonne: Size) -> Size {
+  scrap_price(@shell_kilos + @parts_at(:on_hull).sum(kind => kind.kilos), per_tonne)
+}
+
+// Returns what it pays for a hull, or for the piece in a slot, which is weighed whole.
+pub fn Yard.scrap_value(self, id: WreckId, spot: Spot, per_tonne: Size) -> Size {
+  if spot is :on_hull { return @wrecks[id].scrap_value(per_tonne) }
+  scrap_price(@parts_at(id, spot).sum(part => part.kind.kilos), per_tonne)
 }
 
 // Flattens the top hull of a stack, or what's in a slot.
@@ -488,7 +589,7 @@ pub fn Yard.crush(edit self, place: Place, per_tonne: Size, week: Int) -> Crushi
     (old self).uncovered(place) returns (id, spot)
       and result.wreck == id
       and result.parts == (old self).parts_at(id, spot)
-      and result.price == (old @wrecks)[id].scrap_value(spot, per_tonne)
+      and result.price == (old self).scrap_value(id, spot, per_tonne)
       and @has_moved(old self, result.parts, :scrapped)
   }
 
@@ -501,7 +602,7 @@ pub fn Yard.crush(edit self, place: Place, per_tonne: Size, week: Int) -> Crushi
   }
 
   (id, spot) = @uncovered(place)
-  price = @wrecks[id].scrap_value(spot, per_tonne)
+  price = @scrap_value(id, spot, per_tonne)
   parts = @parts_at(id, spot)
   shares = split(price, id, parts, :weight)
   crushing = Crushing { wreck: id, is_hull: spot is :on_hull, parts, price, shares, week }

@@ -102,3 +102,50 @@ test "a sale and a crushing say which wreck each part came from" {
   expect yard.crush(:top(:a), 200, 1).parts.map(part => part.wreck) == [1; 7]
   expect yard.crush(:top(:a), 200, 1).parts.map(part => part.wreck) == [0; 9]
 }
+
+// Returns a yard whose S1 has wreck 1's engine and starter, with wreck 0's alternator bolted on.
+fn yard_with_rebuilt_engine() -> Yard {
+  var yard = yard_with(2)
+  _ = yard.sell(:alternator, :top(:a), 0, 130, 1)
+  _ = yard.pull(:engine, :top(:a))
+  _ = yard.restack(:a, :b)
+  expect yard.bolt(:alternator, :top(:a), 1) == Part { wreck: 0, kind: :alternator }
+  yard
+}
+
+test "a rebuilt assembly is one piece of its engine's wreck, and a bolted component is its own's" {
+  var yard = yard_with_rebuilt_engine()
+  engine = yard.reach(:engine, :shelf(1))
+  expect yard.shelved_in(1) == 1 and engine.wreck == 1
+  expect engine.parts.map(part => (Int(part.wreck), part.kind))
+    == [(1, :engine), (0, :alternator), (1, :starter)]
+  expect yard.reach(:alternator, :shelf(1)).wreck == 0
+  expect yard.reach(:alternator, :top(:a)) fails :no_such_part(_, _)
+  expect yard.bolt(:alternator, :shelf(1), 1) fails :already_on(:engine, :alternator)
+
+  expect yard.pull(:alternator, :shelf(1)) == 2 and yard.shelved_in(2) == 0
+  _ = yard.bolt(:alternator, :shelf(2), 1)
+  expect yard.shelved_in(2) is none and yard.reach(:engine, :shelf(1)) == engine
+}
+
+test "a bolted component is sold once, with its assembly or by itself" {
+  var yard = yard_with_rebuilt_engine()
+  if each(true, false) {
+    expect yard.sell(:engine, :shelf(1), 0, 785, 1).wreck == 1
+    expect (yard.takings(0), yard.takings(1)) == (154, 130 + 631)
+  } else {
+    expect yard.sell(:alternator, :shelf(1), 0, 99, 1).wreck == 0
+    expect kinds_of(yard.sell(:engine, :shelf(1), 0, 530, 1).parts) == [:engine, :starter]
+    expect (yard.takings(0), yard.takings(1)) == (99, 130 + 530)
+  }
+
+  expect yard.wrecks[0].spot(:alternator) is :sold and yard.shelved_in(1) is none
+}
+
+test "a rebuilt assembly outlasts both hulls, and is weighed whole as scrap" {
+  var yard = yard_with_rebuilt_engine()
+  for stack in [Stack.a, :b] { _ = yard.crush(:top(stack), 0, 1) }
+  expect yard.crush(:shelf(1), 195, 1).price == 35  // Apart, they'd fetch $33 and $1.
+  expect (yard.scrap_takings(0), yard.scrap_takings(1)) == (1, 34)
+  expect yard.wrecks[0].spot(:alternator) is :scrapped and yard.shelved_in(1) is none
+}
