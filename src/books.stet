@@ -1,7 +1,7 @@
 // The books, which show what each wreck was worth, and the reckoning at the end of a game.
 import ./calendar { date_of, weeks_per_year, year_of }
 import ./game { Game, manual_price, starting_cash }
-import ./leads { holdings }
+import ./leads { Holding, holdings }
 import ./parts { Kind }
 import ./wording { banner, car_name, columns, dollars, paragraph, piece_name, short_year }
 import ./yard { Sale, WreckId }
@@ -13,6 +13,15 @@ fn profit(game: Game, id: WreckId) -> Int {
 // Returns every wreck, with the most profitable first.
 fn ranking(game: Game) -> List<WreckId> {
   List.filled_by(game.yard.wrecks.size, id => WreckId(id)).sorted_by(id => -profit(game, id))
+}
+
+// Returns true if it's this wreck's hull, or a slot with one of its parts.
+fn has_some_of(game: Game, holding: Holding, id: WreckId) -> Bool {
+  if holding.spot is :on_hull {
+    holding.wreck == id
+  } else {
+    game.yard.wrecks[id].spots.has(holding.spot)
+  }
 }
 
 fn wreck_table(game: Game, ids: [WreckId]) -> Text {
@@ -28,7 +37,10 @@ fn wreck_table(game: Game, ids: [WreckId]) -> Text {
       dollars(game.yard.takings(id)),
       dollars(game.yard.scrap_takings(id)),
       dollars(profit(game, id)),
-      held.filter(holding => holding.wreck == id).map(holding => "{holding.place}").join(" "),
+      held
+        .filter(holding => has_some_of(game, holding, id))
+        .map(holding => "{holding.place}")
+        .join(" "),
     ])
   }
 

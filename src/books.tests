@@ -1,6 +1,6 @@
 import ./game { plant, with_gift }
 import ./players
-import ./session { reply }
+import ./session { reply, with_rebuilt_nose }
 
 fn last_amount(line: Str) -> Int {
   word = line.words().last() else panic("a line has words")
@@ -100,4 +100,21 @@ test "the town's last word goes by the cash that's left" {
   var game = with_gift(1, cash + 60 * 150 - 1500)
   while game.stage is :trading { game.end_week() }
   expect game.cash == cash and farewell(game).contains(words)
+}
+
+test "a rebuilt assembly is listed for both wrecks, and is one sale, of the assembly's wreck" {
+  var game = with_rebuilt_nose()
+  expect plain_lines(ledger(game))[1..3]
+    == ["'80 Corvane Flurry '85 $0 $0 $1 $1 S1 B", "'80 Corvane Zonda '85 $0 $0 $0 $0 S1 A"]
+
+  _ = reply(edit game, "sell 4")
+  expect plain_lines(ledger(game))[1..7] == [
+    "'80 Corvane Flurry '85 $0 $587 $1 $588 B",
+    "'80 Corvane Zonda '85 $0 $249 $0 $249 A",
+    "",
+    "LATEST SALES",
+    "Spring 1985: $836 for the '80 Corvane Flurry's nose",
+    "",
+  ]
+  expect reply(edit game, "quit").contains("You made 1 sale, 0 of them to another model's owner.")
 }

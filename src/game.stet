@@ -7,7 +7,7 @@ import ./notebook { Notebook }
 import ./parts { Kind }
 import ./town { Call, Town, count_of, count_served }
 import ./yard {
-  Crushing, Piece, Place, Sale, Slot, Spot, Stack, Wreck, WreckId, Yard, kinds_of, shelf_size,
+  Crushing, Part, Piece, Place, Sale, Slot, Spot, Stack, Wreck, WreckId, Yard, kinds_of, shelf_size,
 }
 
 pub const starting_cash = 1500
@@ -15,6 +15,7 @@ pub const rent = 150
 pub const hours_per_week = 12
 pub const crane_hours = 1
 pub const crusher_hours = 1
+pub const bolt_hours = 1
 pub const trial_hours = 2
 pub const manual_hours = 3
 pub const manual_price = 90
@@ -34,6 +35,7 @@ pub type Refusal =
   | manual_owned
   | already_known(fits: Bool)
   | untried(call: Int, Place)
+  | untried_spare(Kind, Place, Slot)
 
 pub type Game {
   pub readonly catalog: Catalog,
@@ -64,6 +66,19 @@ pub type Game {
 
   // Every manual that was ever bought has an earlier model to compare with.
   claim every model in @notebook.manuals { @catalog.has_forerunner(model) }
+
+  // Every component on a shelved assembly fits the model that the assembly came from.
+  claim every wreck in @yard.wrecks {
+    every host in @yard.wrecks {
+      every kind: Kind {
+        if wreck.spot(kind) is :shelved(_)
+            and kind.assembly is some(outer)
+            and host.spot(outer) == wreck.spot(kind) {
+          @catalog.shares(kind, wreck.model, host.model)
+        }
+      }
+    }
+  }
 
   // Everything that was ever sold fits the car that it was sold for.
   claim every sale in @yard.sales {
@@ -330,6 +345,47 @@ pub fn Game.pull(edit self, kind: Kind, place: Place) -> Slot {
   slot
 }
 
+// Moves a component that's known to fit onto a shelved assembly. Unless it's loose, it's pulled
+// first.
+pub fn Game.bolt(edit self, kind: Kind, place: Place, slot: Slot) -> Part {
+  spec was = old self
+  spec work = if place is :shelf(from) and not was.yard.has_assembly(kind, :shelved(from)) {
+    1
+  } else {
+    2
+  }
+
+  claim succeeds
+    == (was.yard.assembly_without(kind, slot) returns assembly
+      and was.yard.reach(kind, place) returns piece
+      and was.notebook.verdict(
+        kind,
+        was.yard.wrecks[piece.wreck].model,
+        was.yard.wrecks[assembly.wreck].model,
+      ) is :fits
+      and was.hours >= work)
+  claim if succeeds {
+    was.yard.reach(kind, place) returns piece
+      and result == Part { wreck: piece.wreck, kind }
+      and @yard.has_moved(was.yard, [result], :shelved(slot))
+      and identical(self, Game { ..was, yard: @yard, hours: was.hours - work })
+  }
+
+  host = @yard.wrecks[@yard.assembly_without(kind, slot).wreck].model
+  piece = @yard.reach(kind, place)
+  match @notebook.verdict(kind, @yard.wrecks[piece.wreck].model, host) {
+    :fits => {}
+    :wont_fit => fail Refusal.already_known(fits: false)
+    :unknown => fail Refusal.untried_spare(kind, place, slot)
+  }
+
+  hours = bolt_hours + if @yard.is_loose(piece) { 0 } else { kind.hours }
+  @check_hours(hours)
+  part = @yard.bolt(kind, place, slot)
+  @hours -= hours
+  part
+}
+
 // Emptying a slot of the shelf takes no time.
 pub fn Game.crush(edit self, place: Place) -> Crushing {
   spec was = old self
@@ -364,11 +420,11 @@ pub fn price_for(call: Call, parts: [Kind]) -> Size {
   parts.sum(kind => kind.price) * call.request.percent / 100
 }
 
-// What a caller pays for a wreck's part, with the components that are in the same spot, for claims.
-pub spec fn worth_to(call: Call, wreck: Wreck, spot: Spot) -> Int {
+// What a caller pays for the part on a hull or in a slot, with the components there, for claims.
+pub spec fn worth_to(call: Call, yard: Yard, id: Int, spot: Spot) -> Int {
   wanted = call.request.kind
   parts = Kind.all.filter(
-    part => (part == wanted or part.assembly == wanted) and wreck.spot(part) == spot
+    part => (part == wanted or part.assembly == wanted) and yard.has_at(part, id, spot)
   )
   parts.sum(part => part.price) * call.request.percent / 100
 }
@@ -407,7 +463,7 @@ pub fn Game.sell(edit self, number: Int, place: Place) -> Sale {
     was.town.call(number) is some(call)
       and was.yard.reach(call.request.kind, place) returns piece
       and (result.wreck, result.parts) == (piece.wreck, piece.parts)
-      and result.price == worth_to(call, was.yard.wrecks[piece.wreck], piece.spot)
+      and result.price == worth_to(call, was.yard, piece.wreck, piece.spot)
       and @hours == was.hours - if place is :shelf(_) { 0 } else { piece.kind.hours }
       and @town.has_only_served(was.town, number, kinds_of(result.parts))
   }

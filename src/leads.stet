@@ -4,9 +4,9 @@ import ./game { Game, price_for, worth_to }
 import ./notebook { Verdict }
 import ./parts { Kind }
 import ./town { Call }
-import ./yard { Place, Slot, Spot, Stack, Wreck, WreckId, Yard, shelf_size }
+import ./yard { Place, Slot, Spot, Stack, WreckId, Yard, kinds_of, shelf_size }
 
-// A hull, or a slot of the shelf that has something in it.
+// A hull, or a slot of the shelf that has something in it, and the wreck that it's named after.
 pub data Holding { place: Place, wreck: WreckId, spot: Spot, is_buried: Bool }
 
 // Returns true if its place leads to it, or else can't be reached because it's buried.
@@ -64,17 +64,17 @@ pub fn holdings(game: Game) -> List<Holding> {
   found
 }
 
-// Returns true if a wreck has the part that a caller wants in this spot, with this verdict.
+// Returns true if a hull or a slot has the part that a caller wants, with this verdict.
 spec fn answers(game: Game, call: Call, verdict: Verdict, id: WreckId, spot: Spot) -> Bool {
-  game.yard.wrecks.get(id) is some(wreck)
-    and wreck.spot(call.request.kind) == spot
-    and game.notebook.verdict(call.request.kind, wreck.model, call.car.model) == verdict
+  any donor, wreck in game.yard.wrecks {
+    game.yard.is_at(donor, call.request.kind, id, spot)
+      and game.notebook.verdict(call.request.kind, wreck.model, call.car.model) == verdict
+  }
 }
 
 // The lead with the lowest rank is the best.
 spec fn Holding.rank(self, game: Game, call: Call) -> (Bool, Int, Bool) {
-  offer = if game.yard.wrecks.get(@wreck) is some(wreck) { worth_to(call, wreck, @spot) } else { 0 }
-  (@is_buried, -offer, @spot is :on_hull)
+  (@is_buried, -worth_to(call, game.yard, @wreck, @spot), @spot is :on_hull)
 }
 
 // Returns where there's a part of the kind that a caller wants, with this verdict. The best offer
@@ -94,9 +94,8 @@ pub fn leads(game: Game, call: Call, verdict: Verdict) -> List<Holding> {
 
   kind = call.request.kind
   var found = holdings(game).filter(holding => {
-    wreck = game.yard.wrecks[holding.wreck]
-    wreck.spot(kind) == holding.spot
-      and game.notebook.verdict(kind, wreck.model, call.car.model) == verdict
+    game.yard.donor(kind, holding.wreck, holding.spot) is some(donor)
+      and game.notebook.verdict(kind, game.yard.wrecks[donor].model, call.car.model) == verdict
   })
 
   found.sort_by(
@@ -106,12 +105,11 @@ pub fn leads(game: Game, call: Call, verdict: Verdict) -> List<Holding> {
   found
 }
 
-// Returns what the caller would pay for the part that's here, with the components that it still
-// has.
+// Returns what the caller would pay for the part that's here, with the components that are on it.
 pub fn offer_for(game: Game, call: Call, holding: Holding) -> Int {
-  claim result == worth_to(call, game.yard.wrecks[holding.wreck], holding.spot)
+  claim result == worth_to(call, game.yard, holding.wreck, holding.spot)
 
-  parts = game.yard.wrecks[holding.wreck].parts_at(holding.spot)
+  parts = kinds_of(game.yard.parts_at(holding.wreck, holding.spot))
   price_for(call, parts.filter(part => call.request.kind.includes(part)))
 }
 

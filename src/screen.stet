@@ -1,11 +1,12 @@
 // The week's main page: the phone, the auction, the stacks and the shelf.
 import ./calendar { date_of, final_week, year_of }
+import ./catalog { ModelId }
 import ./game { Game, price_for, rent }
 import ./leads { Holding, cars_in_town, cousins_in_town, holdings, last_crushed }
 import ./parts { Kind }
 import ./town { Call }
 import ./wording { banner, car_name, columns, dollars, paragraph, piece_name, short_year }
-import ./yard { Spot, Stack, Wreck, shelf_size, stack_height }
+import ./yard { Stack, Wreck, kinds_of, shelf_size, stack_height }
 
 pub fn heading(game: Game) -> Text {
   banner("Week {game.week} of {final_week}: {date_of(game.week)}")
@@ -104,7 +105,7 @@ fn hull_cells(game: Game, wreck: Wreck) -> List<Text> {
   [
     car_name(game, wreck.model, wreck.year),
     diagram(wreck),
-    market(game, wreck, :on_hull),
+    market(game, wreck.model, wreck.parts_at(:on_hull)),
     dollars(wreck.scrap_value(game.scrap_price)),
   ]
 }
@@ -120,9 +121,9 @@ fn diagram(wreck: Wreck) -> Text {
   letters.trim()
 }
 
-fn market(game: Game, wreck: Wreck, spot: Spot) -> Text {
-  cousins = cousins_in_town(game, wreck.model, wreck.parts_at(spot))
-  "{cars_in_town(game, wreck.model)}".pad_start(3) + if cousins > 0 { " +{cousins}" } else { "" }
+fn market(game: Game, model: ModelId, parts: [Kind]) -> Text {
+  cousins = cousins_in_town(game, model, parts)
+  "{cars_in_town(game, model)}".pad_start(3) + if cousins > 0 { " +{cousins}" } else { "" }
 }
 
 fn shelf(game: Game) -> Text {
@@ -130,11 +131,12 @@ fn shelf(game: Game) -> Text {
   for holding in holdings(game) {
     if holding.spot is :on_hull { continue }
     wreck = game.yard.wrecks[holding.wreck]
+    parts = game.yard.parts_at(holding.wreck, holding.spot)
     rows.push([
       "{holding.place}",
       car_name(game, wreck.model, wreck.year),
-      piece_name(game.yard.parts_at(holding.wreck, holding.spot)),
-      market(game, wreck, holding.spot),
+      piece_name(parts),
+      market(game, wreck.model, kinds_of(parts)),
     ])
   }
 

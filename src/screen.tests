@@ -1,6 +1,6 @@
 import ./game { plant, with_gift }
 import ./notebook { Verdict }
-import ./session { snapshots, with_zondas_on }
+import ./session { snapshots, with_rebuilt_nose, with_zondas_on }
 
 // Returns the line that has this text, with single spaces between its words.
 fn line_with(page: Str, text: Str) -> Text {
@@ -125,7 +125,7 @@ fn description_of(game: Game, wreck: Wreck) -> Text {
 }
 
 // Counts the cars of a wreck's model, and the others that are known to share a part in this spot.
-fn takers_of(game: Game, wreck: Wreck, spot: Spot) -> Text {
+fn takers_of(game: Game, wreck: Wreck, spot: yard.Spot) -> Text {
   own = game.town.cars.count(car => car.model == wreck.model)
   takers = game.town.cars.count(car => {
     car.model == wreck.model
@@ -169,7 +169,7 @@ test "the page shows every hull and slot as it is, and the room that's left" (se
 }
 
 // Returns true if a wreck has the caller's part in this spot, and the notebook gives this verdict.
-fn has_part(game: Game, call: Call, wreck: Wreck, spot: Spot, verdict: Verdict) -> Bool {
+fn has_part(game: Game, call: Call, wreck: Wreck, spot: yard.Spot, verdict: Verdict) -> Bool {
   wreck.spot(call.request.kind) == spot
     and game.notebook.verdict(call.request.kind, wreck.model, call.car.model) == verdict
 }
@@ -305,6 +305,20 @@ test "a wreck's market counts its own model's cars, and the others known to shar
   set_time_limit(120s)
   game = snapshots(seed).last() else panic("there are twelve")
   for wreck in game.yard.wrecks {
-    expect market(game, wreck, :on_hull).trim() == takers_of(game, wreck, :on_hull)
+    expect market(game, wreck.model, wreck.parts_at(:on_hull)).trim()
+      == takers_of(game, wreck, :on_hull)
   }
+}
+
+test "a rebuilt assembly is listed and offered whole, as one of its own model" {
+  var game = with_rebuilt_nose()
+  expect line_with(overview(game), "Pike").ends_with("nose $836 no FITS S1")
+  expect line_with(overview(game), "nose with")
+    == "S1 '80 Corvane Flurry nose with radiator and headlamp 3 +43"
+  expect session.reply(edit game, "town flurry").starts_with("Corvane Flurry: 3 cars")
+  expect session.reply(edit game, "town zonda").starts_with("Corvane Zonda: 43 cars")
+
+  _ = game.sell(4, :shelf(1))
+  expect line_with(overview(game), "'80 Corvane Zonda").ends_with(" $249")
+  expect line_with(overview(game), "'80 Corvane Flurry").ends_with(" $587")
 }

@@ -140,7 +140,7 @@ spec fn can_sell(game: Game, call: Call, place: Place) -> Bool {
 
 spec fn offer_at(game: Game, call: Call, place: Place) -> Int {
   if game.yard.reach(call.request.kind, place) returns piece {
-    rules.worth_to(call, game.yard.wrecks[piece.wreck], piece.spot)
+    rules.worth_to(call, game.yard, piece.wreck, piece.spot)
   } else {
     0
   }
@@ -249,5 +249,7 @@ fn explain_game(game: Game, reason: rules.Refusal) -> Text {
     :already_known(true) => "You already know that it fits."
     :already_known(false) => "Your notebook says that it won't fit."
     :untried(call, place) => "You don't know that it fits. Find out with: try {call} {place}"
+    :untried_spare(kind, place, slot) =>
+      "You don't know that it fits. Find out with: try {kind.name} {place} {Place.shelf(slot)}"
   }
 }

@@ -163,6 +163,20 @@ pub fn with_zondas_on(stacks: [Stack]) -> Game {
   game
 }
 
+// Returns week 2 of town 7, where call 4 offers $836 for a Flurry's nose. S1 has the nose and
+// headlamp of the Flurry on stack B, with the radiator of the Zonda on stack A bolted on.
+pub fn with_rebuilt_nose() -> Game {
+  var game = with_zondas_on([:a])
+  plant(edit game, model_named(game, "flurry"), :b)
+  for line in ["pull radiator b", "crush s1", "pull nose b", "try radiator a s1"] {
+    _ = reply(edit game, line)
+  }
+
+  _ = game.bolt(:radiator, :top(:a), 1)
+  game.end_week()
+  game
+}
+
 test "sell with no place takes the uncovered part that fetches most, and the shelf's in a tie" {
   (setup, wreck, price) = each(
     ("pull mirror a", 1, 317),

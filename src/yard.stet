@@ -363,6 +363,10 @@ pub spec fn Yard.is_at(self, donor: Int, kind: Kind, id: Int, spot: Spot) -> Boo
     and (donor == id or spot is :shelved(_))
 }
 
+pub spec fn Yard.has_at(self, kind: Kind, id: Int, spot: Spot) -> Bool {
+  if spot is :shelved(_) { @holds(kind, spot) } else { @is_at(id, kind, id, spot) }
+}
+
 // Returns the wreck whose part of this kind is on a hull or in a slot. Only a slot can have
 // another's.
 pub fn Yard.donor(self, kind: Kind, id: WreckId, spot: Spot) -> WreckId? {
