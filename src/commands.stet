@@ -8,6 +8,7 @@ pub type Command =
   | bid(lot: Int, amount: Size, Stack?)
   | move(from: Stack, to: Stack)
   | pull(Kind, Place)
+  | bolt(Kind, Place?, onto: Slot)
   | crush(Place)
   | sell(call: Int, Place?)
   | try_on_caller(call: Int, Place)
@@ -25,6 +26,7 @@ pub table Verb | usage: Str                                | example: Str {
   sell         | "sell CALL [PLACE]"                       | "sell 7 A"
   trial        | "try CALL PLACE, or try PART PLACE STACK" | "try 7 A"
   pull         | "pull PART PLACE"                         | "pull engine A"
+  bolt         | "bolt PART [PLACE] SLOT"                  | "bolt starter A S1"
   move         | "move STACK STACK"                        | "move A B"
   crush        | "crush PLACE"                             | "crush A"
   manual       | "manual MODEL"                            | "manual wren"
@@ -82,6 +84,9 @@ fn parse_arguments(verb: Verb, words: [Str]) -> Command? {
       :level(_, _) => none
     }
     (:pull, [kind, place]) => :pull(try parse_kind(kind), try parse_place(place))
+    (:bolt, [kind, slot]) => :bolt(try parse_kind(kind), none, try parse_slot(slot))
+    (:bolt, [kind, place, slot]) =>
+      :bolt(try parse_kind(kind), try parse_place(place), try parse_slot(slot))
     (:move, [from, to]) => :move(try Stack.from_name(from), try Stack.from_name(to))
     (:crush, [place]) => :crush(try parse_place(place))
     (:manual, [_, ..]) => :manual(words.join(" "))
@@ -109,10 +114,13 @@ pub fn parse_kind(word: Str) -> Kind? {
   none
 }
 
+fn parse_slot(word: Str) -> Slot? {
+  digits = try word.strip_prefix("s")
+  Slot.of(try digits.parse_digits(10))
+}
+
 fn parse_place(word: Str) -> Place? {
-  if word.strip_prefix("s") is some(digits) {
-    return :shelf(try Slot.of(try digits.parse_digits(10)))
-  }
+  if parse_slot(word) is some(slot) { return :shelf(slot) }
 
   for stack in Stack.all {
     digits = word.strip_prefix(stack.name) else continue

@@ -8,6 +8,8 @@ test parse {
   "try alt s1 d"      => :try_on_hull(:alternator, :shelf(1), :d)
   "try alt a s10"     => :try_on_assembly(:alternator, :top(:a), 10)
   "pull engine A2"    => :pull(:engine, :level(:a, 2))
+  "BOLT H S1"         => :bolt(:headlamp, none, 1)
+  "bolt s a2 s10"     => :bolt(:starter, :level(:a, 2), 10)
   "move a b"          => :move(:a, :b)
   "crush d"           => :crush(:top(:d))
   "manual Okuda Jade" => :manual("okuda jade")
@@ -29,6 +31,12 @@ test "a bad number, place or part is a mistake" {
     "crush a-1",
     "crush é",
     "pull wheel a",
+    "bolt starter",
+    "bolt starter a",
+    "bolt starter s1 a",
+    "bolt starter s11",
+    "bolt starter e s1",
+    "bolt wheel s1",
     "move a s1",
     "try door a b1",
     "try mirror a s11",

@@ -11,11 +11,15 @@ You work one week of each season, so the town ages a year in four turns.
   manual wren      Learn what a model shares with its maker's          $90, 3 h
                    earlier ones. Only a trial finds a swap between makers.
   pull engine A    Move a part to the shelf, from a hull or an assembly.  1-4 h
+  bolt starter S1  Put a starter that's known to fit on the engine in S1. 1-2 h
+                   It takes a loose one (1 h), or else a top hull's (2 h). To
+                   choose, or to rob another assembly: bolt starter S2 S1
   move A B         Lift the top hull of stack A onto stack B.               1 h
   crush A          Sell a hull for its weight. A slot is emptied at once.   1 h
   next             Pay the rent and go on to the next week.
+  quit             Pay this week's rent, scrap what's left and end the game.
 
-  look   town [MODEL]   notes [MODEL or PART]   books   help   quit
+  look   town [MODEL]   notes [MODEL or PART]   books   help
 
 A to D are the tops of your stacks, and S1 to S10 are the shelf. A place in
 parentheses, like (A1), is buried: move what's on top before you touch it.
@@ -29,5 +33,6 @@ year that you crushed one, or what's left to try. It waits 0 to 2 more weeks.
   Nose $240, 3 h, carrying the radiator $140 and headlamp $90
   Door $190, 2 h, carrying the mirror $70
 An assembly is sold with whatever is still on it, and fetches less without.
+In the books, a component that you bolted on earns its own wreck a share.
 "In town 12 +30" means 12 cars of that model, and 30 more that you know to
 share a part with it. Makers have habits, so old swaps hint at new ones.

@@ -11,11 +11,11 @@ import ./reports
 import ./screen
 import ./town { Call }
 import ./wording { banner, car_name, dollars, in_prose, paragraph, piece_name }
-import ./yard { Place, Stack, WreckId, stack_height }
+import ./yard { Place, Slot, Stack, WreckId, shelf_size, stack_height }
 
 const help: [u8] = embed "help.txt"
 
-type Refusal = no_such_model | nothing_fits(call: Int) | yard_full
+type Refusal = no_such_model | nothing_fits(call: Int) | no_spare(Kind) | yard_full
 
 pub fn welcome(game: Game, seed: u32) -> Text {
   story = "It's {opening_year}, and you hold the lease on a cramped scrapyard until the end of {final_year}."
@@ -80,6 +80,8 @@ fn perform(edit game: Game, command: Command) -> Text {
       slot: Place = :shelf(game.pull(kind, place))
       paragraph("The {piece_name(game.yard.reach(kind, slot).parts)} goes on the shelf, at {slot}.")
     }
+    :bolt(kind, place, slot) =>
+      bolt(edit game, kind, place else spare_place(game, kind, slot), slot)
     :crush(place) => crush(edit game, place)
     :sell(number, place) => sell(edit game, number, place else best_place(game, number))
     :try_on_caller(number, place) => {
@@ -162,6 +164,53 @@ fn best_place(game: Game, number: Int) -> Place {
     else fail Refusal.nothing_fits(call: number)
 }
 
+// Returns true if the place has a part that's known to fit the assembly, and isn't on another.
+spec fn is_spare(game: Game, kind: Kind, place: Place, slot: Slot) -> Bool {
+  game.yard.assembly_without(kind, slot) returns assembly
+    and game.yard.reach(kind, place) returns piece
+    and (place is not :shelf(_) or not game.yard.has_assembly(kind, piece.spot))
+    and game.notebook.verdict(
+      kind,
+      game.yard.wrecks[piece.wreck].model,
+      game.yard.wrecks[assembly.wreck].model,
+    ) is :fits
+}
+
+// The shelf comes first, from S1, and then the stacks from A.
+spec fn search_order(place: Place) -> Int {
+  match place {
+    :shelf(slot) => slot
+    :top(stack) | :level(stack, _) => 11 + Int(stack)
+  }
+}
+
+fn spare_place(game: Game, kind: Kind, slot: Slot) -> Place {
+  // It never robs a shelved assembly, and if there are any spares, it picks the first.
+  claim if succeeds { is_spare(game, kind, result, slot) }
+  claim every other: Place {
+    if is_spare(game, kind, other, slot) {
+      succeeds and search_order(result) <= search_order(other)
+    }
+  }
+
+  host = game.yard.wrecks[game.yard.assembly_without(kind, slot).wreck].model
+  for from in 1..shelf_size + 1 {
+    if has_spare(game, kind, :shelf(from), host) { return :shelf(from) }
+  }
+
+  for stack in Stack.all {
+    if has_spare(game, kind, :top(stack), host) { return :top(stack) }
+  }
+
+  fail Refusal.no_spare(kind)
+}
+
+fn has_spare(game: Game, kind: Kind, place: Place, host: ModelId) -> Bool {
+  piece = game.yard.reach(kind, place) catch _ { return false }
+  (piece.spot is :on_hull or game.yard.is_loose(piece))
+    and game.notebook.verdict(kind, game.yard.wrecks[piece.wreck].model, host) is :fits
+}
+
 fn bid(edit game: Game, number: Int, amount: Size, stack: Stack) -> Text {
   match game.bid(number, amount, stack) {
     :lost_to(price) => paragraph("Another dealer takes lot {number} for {dollars(price)}.")
@@ -170,6 +219,12 @@ fn bid(edit game: Game, number: Int, amount: Size, stack: Stack) -> Text {
       paragraph("Sold! {car} is yours, on top of stack {stack.letter}.")
     }
   }
+}
+
+fn bolt(edit game: Game, kind: Kind, place: Place, slot: Slot) -> Text {
+  part = game.bolt(kind, place, slot)
+  assembly = "the {game.yard.assembly_for(kind, slot).kind.name} at {Place.shelf(slot)}"
+  paragraph("You bolt the {wreck_name(game, part.wreck)}'s {kind.name} onto {assembly}.")
 }
 
 fn crush(edit game: Game, place: Place) -> Text {
@@ -213,6 +268,7 @@ fn explain(reason: Refusal) -> Text {
     :no_such_model => "Nobody has heard of that model. Type town for the list."
     :nothing_fits(call) =>
       "You have nothing that's known to fit. If you have a hunch: try {call} PLACE"
+    :no_spare(kind) => "You have no {kind.name} at hand that's known to fit."
     :yard_full => "All your stacks are full. Crush something first."
   }
 }

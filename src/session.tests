@@ -127,6 +127,15 @@ test "the help gives the real prices and hours" {
   expect text.lines().all(line => line.size <= wording.page_width)
 }
 
+test "the help explains bolting, a trial on a slot, and that quit pays the rent" {
+  lines = help.utf8_lossy().lines().map(line => line.trim())
+  for start in ["bolt starter S1 ", "try mirror A S1 "] {
+    expect lines.any(line => line.starts_with(start))
+  }
+
+  expect lines.any(line => line.starts_with("quit ") and line.contains("rent"))
+}
+
 test "a new wreck goes on the lowest stack, unless a caller wants what's there" {
   var game = Game(7)
   expect reply(edit game, "bid 3 250").contains("stack A")  // Call 2 wants its door.
@@ -377,4 +386,59 @@ test "a first model's manual is refused as that, even with no hours or no cash" 
     ("manual flurry", "The Flurry was Corvane's first model. Only later manuals list its swaps.\n"),
     ("manual breeze", "That takes $90, and you have $0.\n"),
   ])
+}
+
+// Plays these lines, each with a full week's hours, and expects none to be refused.
+fn set_up(edit game: Game, lines: Str) {
+  for line in lines.split(',') {
+    expect (line, reply(edit game, line).ends_with(" left]\n")) == (line, true)
+    game.end_week()
+  }
+}
+
+test "bolt with no place takes the lowest loose part that fits, then a top hull's, and robs nothing" {
+  var game = with_gift(7, 9000)
+  (zonda, flurry) = (model_named(game, "zonda"), model_named(game, "flurry"))
+  for stack in [Stack.a, :a, :b, :b, :c, :c, :d, :d] { plant(edit game, zonda, stack) }
+  plant(edit game, flurry, :a)
+  set_up(
+    edit game,
+    "pull mirror a, pull door b, pull mirror c, pull door c, crush c, pull mirror d",
+  )
+  plant(edit game, flurry, :b)
+  set_up(edit game, "crush d")
+
+  // S1 and the top of B have a Flurry's mirror, S2 has a whole door, and A and B bury two more.
+  for (place, hours) in [(Place.shelf(3), 1), (:shelf(5), 1), (:top(:c), 2), (:top(:d), 2)] {
+    donor = game.yard.reach(:mirror, place).wreck
+    continue_with(edit game, [
+      ("bolt mirror s4", "You bolt the '80 Corvane Zonda's mirror onto the door at S4.\n"),
+    ])
+    expect game.hours == 12 - hours and game.yard.reach(:mirror, :shelf(4)).wreck == donor
+    set_up(edit game, "pull mirror s4, crush s3")
+  }
+
+  expect reply(edit game, "bolt mirror s4") == "You have no mirror at hand that's known to fit.\n"
+}
+
+test "bolting needs no free slot, and a loose part frees its own" {
+  var game = with_gift(7, 9000)
+  for stack in [Stack.a, :b] { plant(edit game, model_named(game, "zonda"), stack) }
+  for kind in Kind.all.reversed() { set_up(edit game, "pull {kind.name} a") }
+  set_up(edit game, "pull engine b")
+  for line in ["bolt starter s10 s9", "bolt mirror b s2"] { set_up(edit game, line) }
+  expect screen.overview(game).contains("Room on the shelf: 0")
+  set_up(edit game, "bolt alternator s8 s9")
+  expect screen.overview(game).contains("Room on the shelf: 1")
+}
+
+test "a bolted component is tried, pulled and crushed by itself as its own wreck's" {
+  var game = with_rebuilt_nose()
+  plant(edit game, model_named(game, "wren"), :c)
+  expect reply(edit game, "try nose s1 c").contains("The Corvane Flurry's nose")
+  expect reply(edit game, "try radiator s1 c").contains("The Corvane Zonda's radiator")
+  _ = reply(edit game, "pull radiator s1")
+  expect screen.overview(game).contains("S2     '80 Corvane Zonda ")
+  _ = reply(edit game, "crush s2")
+  expect game.yard.scrap_takings(0) == game.yard.crushings[1].price > 0
 }
