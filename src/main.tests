@@ -2,6 +2,13 @@
 import server/scenarios { becomes_true, run_command, start_command }
 
 const town_9_quit: [u8] = embed "golden/town_9_quit.txt"
+const shared_sale: [u8] = embed "golden/bolt_shared_sale.txt"
+const trial_first: [u8] = embed "golden/bolt_trial_first.txt"
+const two_donors: [u8] = embed "golden/bolt_two_donors.txt"
+const refusals: [u8] = embed "golden/bolt_refusals.txt"
+const robbing: [u8] = embed "golden/bolt_robbing.txt"
+const sold_alone: [u8] = embed "golden/bolt_sold_alone.txt"
+const shared_scrap: [u8] = embed "golden/bolt_shared_scrap.txt"
 
 test "a seed has to be a number in range" with scenarios {
   scenarios.run(main, autostart: false, () => {
@@ -65,4 +72,58 @@ test "town 9 opens and closes as it always has, with 193 swaps" with scenarios {
   scenarios.run(main, autostart: false, () => {
     expect transcript(9, "quit\n") == town_9_quit.utf8_lossy()
   })
+}
+
+// Plays these lines, and compares all that's printed after the opening page with a file in golden/.
+fn check_game(seed: u32, lines: Str, expected: [u8]) {
+  output = transcript(seed, lines.replace(", ", "\n") + "\n")
+  expect output == session.welcome(Game(seed), seed) + expected.utf8_lossy()
+}
+
+test "a rebuilt engine's price is shared between two wrecks" with scenarios {
+  lines =
+    "bid 1 210 A, bid 3 190 B, pull engine A, bolt alternator B S1, look, sell 1, books, " + "quit"
+  scenarios.run(main, autostart: false, () => check_game(3, lines, shared_sale))
+}
+
+test "another model's component is bolted on only after a trial that fits" with scenarios {
+  lines = "bid 2 310 A, bid 1 250 B, bid 3 340 C, pull engine A, bolt alternator S1, "
+    + "bolt alternator B S1, try alternator B S1, bolt alternator B S1, "
+    + "try alternator C S1, try alternator C S1, bolt alternator S1, sell 1, quit"
+  scenarios.run(main, autostart: false, () => check_game(250, lines, trial_first))
+}
+
+test "a nose is rebuilt from two other wrecks, and all three are paid" with scenarios {
+  lines = "bid 1 311 A, bid 2 300 B, bid 3 335 C, pull nose A, bolt rad s1, BOLT H S1, books, "
+    + "sell 2, quit"
+  scenarios.run(main, autostart: false, () => check_game(516, lines, two_donors))
+}
+
+test "bolt gives the first refusal that applies" with scenarios {
+  lines = "bid 3 190 A, bid 1 210 A, bolt, bolt alternator A B, bolt gearbox A S1, "
+    + "bolt engine S1, bolt alternator S1, pull engine A, bolt radiator A S1, "
+    + "bolt starter A1 S1, bolt alternator A1 S1, bolt alternator S1, "
+    + "bolt alternator B S1, bolt alternator A S1, try door A S1, try radiator A S1, "
+    + "pull door A, pull radiator A, pull headlamp A, move A B, pull starter A, "
+    + "pull radiator A, bolt alternator S1, quit"
+  scenarios.run(main, autostart: false, () => check_game(3, lines, refusals))
+}
+
+test "a shelved assembly is robbed only when it's named" with scenarios {
+  lines = "bid 5 225 A, bid 6 215 B, bid 1 201 C, pull engine A, pull engine B, "
+    + "bolt starter S1, pull alternator C, bolt alternator S2, bolt starter S2 S1, look, "
+    + "quit"
+  scenarios.run(main, autostart: false, () => check_game(305, lines, robbing))
+}
+
+test "a component that's bolted on twice and sold by itself pays its own wreck" with scenarios {
+  lines = "bid 1 311 A, bid 3 335 B, pull engine B, pull starter A, bolt starter S1, "
+    + "pull starter S1, bolt starter S2 S1, sell 1, books, quit"
+  scenarios.run(main, autostart: false, () => check_game(516, lines, sold_alone))
+}
+
+test "a rebuilt engine's scrap is shared by weight" with scenarios {
+  lines = "bid 1 210 A, bid 3 190 B, pull nose B, pull radiator S1, bolt radiator S1, "
+    + "pull engine A, bolt alternator S2, crush S2, books, quit"
+  scenarios.run(main, autostart: false, () => check_game(3, lines, shared_scrap))
 }
