@@ -91,7 +91,9 @@ test "however a game ends, every kilo that's left is paid for at that week's pri
     scrap = leads.holdings(game).sum(holding => {
       wreck = game.yard.wrecks[holding.wreck]
       shell = if holding.spot is :on_hull { wreck.shell_kilos } else { 0 }
-      (shell + wreck.parts_at(holding.spot).sum(kind => kind.kilos)) * game.scrap_price / 1000
+      donors = if holding.spot is :on_hull { [wreck] } else { game.yard.wrecks }
+      kinds = donors.flat_map(donor => donor.parts_at(holding.spot))
+      (shell + kinds.sum(kind => kind.kilos)) * game.scrap_price / 1000
     })
 
     score = game.cash + scrap - if ending is :evicted { 0 } else { 150 }
@@ -119,9 +121,10 @@ test "quit pays the rent that next would in any week, and scores the same in the
   }
 }
 
-// Puts a whole wreck of this model on a stack, for nothing.
-pub fn plant(edit game: Game, model: ModelId, stack: Stack) {
-  spots = [yard.Spot.on_hull; parts.kind_count]
+// Puts a wreck of this model on a stack, for nothing. It's whole, but for any ruined parts.
+pub fn plant(edit game: Game, model: ModelId, stack: Stack, ruined: [Kind] = []) {
+  var spots = [yard.Spot.on_hull; parts.kind_count]
+  for kind in ruined { spots[Int(kind)] = :ruined }
   wreck = yard.Wreck {
     model,
     year: 1980,

@@ -1,5 +1,6 @@
 import ./game { plant, with_gift }
 import ./notebook { Verdict }
+import ./rebuilding { rebuilds }
 import ./session { snapshots, with_rebuilt_nose, with_zondas_on }
 
 // Returns the line that has this text, with single spaces between its words.
@@ -119,18 +120,17 @@ fn description_of(game: Game, wreck: Wreck) -> Text {
   [
     car_name(game, wreck.model, wreck.year),
     letters_of(wreck).join(" "),
-    takers_of(game, wreck, :on_hull),
+    takers_of(game, wreck, wreck.parts_at(:on_hull)),
     dollars(kilos * game.scrap_price / 1000),
   ].join(" ")
 }
 
-// Counts the cars of a wreck's model, and the others that are known to share a part in this spot.
-fn takers_of(game: Game, wreck: Wreck, spot: yard.Spot) -> Text {
+// Counts the cars of a wreck's model, and the others that are known to share one of these parts.
+fn takers_of(game: Game, wreck: Wreck, kinds: [Kind]) -> Text {
   own = game.town.cars.count(car => car.model == wreck.model)
   takers = game.town.cars.count(car => {
     car.model == wreck.model
-      or wreck.parts_at(spot)
-        .any(kind => game.notebook.verdict(kind, wreck.model, car.model) is :fits)
+      or kinds.any(kind => game.notebook.verdict(kind, wreck.model, car.model) is :fits)
   })
 
   if takers == own { "{own}" } else { "{own} +{takers - own}" }
@@ -138,8 +138,9 @@ fn takers_of(game: Game, wreck: Wreck, spot: yard.Spot) -> Text {
 
 test "the page shows every hull and slot as it is, and the room that's left" (seed: u32) {
   set_time_limit(120s)
-  for game in snapshots(seed) {
+  for game in snapshots(seed) + rebuilds(seed) {
     page = overview(game)
+    shares = game.yard.sales.flat_map(sale => sale.shares)
     var hulls = List<Text>(), room = List<Text>(), slots = List<Text>()
     for stack in Stack.all {
       ids = game.yard.hulls(stack)
@@ -147,18 +148,22 @@ test "the page shows every hull and slot as it is, and the room that's left" (se
       for at, id in reverse ids {
         wreck = game.yard.wrecks[id]
         place: Text = if id == ids.last() { stack.letter } else { "({stack.letter}{at + 1})" }
-        earned = game.yard.sales.filter(sale => sale.wreck == id).sum(sale => sale.price)
+        earned = shares.filter(share => share.wreck == id).sum(share => share.amount)
         hulls.push("{place} {description_of(game, wreck)} {dollars(earned)}")
       }
     }
 
     for slot in 1..=10 {
-      for id, wreck in game.yard.wrecks {
-        parts = wreck.parts_at(:shelved(slot)).map(kind => yard.Part { wreck: id, kind })
-        if parts.is_empty() { continue }
-        car = car_name(game, wreck.model, wreck.year)
-        slots.push("S{slot} {car} {piece_name(parts)} {takers_of(game, wreck, :shelved(slot))}")
+      var parts = List<yard.Part>()
+      for kind in Kind.all {
+        for id, wreck in game.yard.wrecks {
+          if wreck.spot(kind) == :shelved(slot) { parts.push(yard.Part { wreck: id, kind }) }
+        }
       }
+
+      wreck = game.yard.wrecks[parts.first()?.wreck else continue]
+      car = car_name(game, wreck.model, wreck.year)
+      slots.push("S{slot} {car} {piece_name(parts)} {takers_of(game, wreck, kinds_of(parts))}")
     }
 
     expect rows_under(page, "YARD").map(row => row.join(" ")) == hulls
@@ -230,7 +235,7 @@ fn check_places(shown: [Str], places: [Text]) {
 
 test "the page shows every call, from its own car and with true leads" (seed: u32) {
   set_time_limit(120s)
-  for game in snapshots(seed) {
+  for game in snapshots(seed) + rebuilds(seed) {
     rows = rows_under(overview(game), "CALL")
     expect rows.size == game.town.cars.count(car => car.request is not none)
     for car in game.town.cars {
@@ -256,7 +261,7 @@ fn rate_for(call: Call, without: Kind? = none) -> Int {
 
 test "a call's offer is for a whole part, and is marked down to what a sale would pay" (seed: u32) {
   set_time_limit(120s)
-  for game in snapshots(seed) {
+  for game in snapshots(seed) + rebuilds(seed) {
     rows = rows_under(overview(game), "CALL")
     for at, call in game.town.calls() {
       row = rows[at]
@@ -306,7 +311,7 @@ test "a wreck's market counts its own model's cars, and the others known to shar
   game = snapshots(seed).last() else panic("there are twelve")
   for wreck in game.yard.wrecks {
     expect market(game, wreck.model, wreck.parts_at(:on_hull)).trim()
-      == takers_of(game, wreck, :on_hull)
+      == takers_of(game, wreck, wreck.parts_at(:on_hull))
   }
 }
 

@@ -51,6 +51,7 @@ fn random_line(game: Game, edit rng: Rng) -> Text {
   (stack, other) = (Stack.all[rng.below(4)].letter, Stack.all[rng.below(4)].letter)
   places: List<Text> = [stack, stack, "{stack}{rng.between(1, 3)}", "S{rng.between(1, shelf_size)}"]
   place = places[rng.below(places.size)]
+  slot = "S{rng.between(1, shelf_size)}"
   kind = Kind.all[rng.below(Kind.all.size)].name
   model = game.catalog.models[rng.below(game.catalog.models.size)].name
   lines: List<Text> = [
@@ -62,6 +63,9 @@ fn random_line(game: Game, edit rng: Rng) -> Text {
     "try {call} {place}",
     "try {kind} {place} {other}",
     "pull {kind} {place}",
+    "bolt {kind} {slot}",
+    "bolt {kind} {place} {slot}",
+    "try {kind} {place} {slot}",
     "move {stack} {other}",
   ]
   rarer: List<Text> = [
@@ -81,7 +85,7 @@ fn random_line(game: Game, edit rng: Rng) -> Text {
 pub fn snapshots(seed: u32) -> List<Game> {
   var game = with_gift(seed, 30_000), rng = random.new(seed), games = List<Game>()
   for _ in 0..12 {
-    for _ in 0..50 { _ = reply(edit game, random_line(game, edit rng)) }
+    for _ in 0..65 { _ = reply(edit game, random_line(game, edit rng)) }
     games.push(game)
     game.end_week()
   }
@@ -96,10 +100,14 @@ fn check_stock(game: Game) {
     for kind in Kind.all {
       spot = wreck.spot(kind)
       if spot.is_in_stock() {
-        expect held.count(one => one.wreck == id and one.spot == spot) == 1
+        expect held.count(one => one.spot == spot and (one.wreck == id or spot is :shelved(_))) == 1
       }
 
-      if spot is :shelved(_) { expect wreck.parts_at(spot)[0].includes(kind) }
+      if spot is :shelved(_) {
+        there =
+          game.yard.wrecks.flat_map(other => other.parts_at(spot)).sorted_by(other => Int(other))
+        expect there[0].includes(kind) and there.count(other => other == kind) == 1
+      }
     }
   }
 }
@@ -107,7 +115,7 @@ fn check_stock(game: Game) {
 test "random play loses no part, and prints whole lines that fit the page" (seed: u32) {
   set_time_limit(120s)
   var game = Game(seed), rng = random.new(seed)
-  for _ in 0..600 {
+  for _ in 0..800 {
     answer = reply(edit game, random_line(game, edit rng))
     expect answer.ends_with("\n")
     for line in answer.lines() { expect line.size <= wording.page_width }
