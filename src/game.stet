@@ -68,17 +68,7 @@ pub type Game {
   claim every model in @notebook.manuals { @catalog.has_forerunner(model) }
 
   // Every component on a shelved assembly fits the model that the assembly came from.
-  claim every wreck in @yard.wrecks {
-    every host in @yard.wrecks {
-      every kind: Kind {
-        if wreck.spot(kind) is :shelved(_)
-            and kind.assembly is some(outer)
-            and host.spot(outer) == wreck.spot(kind) {
-          @catalog.shares(kind, wreck.model, host.model)
-        }
-      }
-    }
-  }
+  claim assemblies_fit(@catalog, @yard)
 
   // Everything that was ever sold fits the car that it was sold for.
   claim every sale in @yard.sales {
@@ -122,6 +112,20 @@ pub type Game {
 
   // However the game ends, all that's left is sold as scrap.
   claim every pub method { @stage == old @stage or @yard.is_bare() }
+
+spec fn assemblies_fit(catalog: Catalog, stock: Yard) -> Bool {
+  every wreck in stock.wrecks {
+    every host in stock.wrecks {
+      every kind: Kind {
+        if wreck.spot(kind) is :shelved(_)
+            and kind.assembly is some(outer)
+            and host.spot(outer) == wreck.spot(kind) {
+          catalog.shares(kind, wreck.model, host.model)
+        }
+      }
+    }
+  }
+}
 
 pub fn Game.new(seed: u32) -> Game {
   var rng = random.new(seed)
@@ -381,9 +385,33 @@ pub fn Game.bolt(edit self, kind: Kind, place: Place, slot: Slot) -> Part {
 
   hours = bolt_hours + if @yard.is_loose(piece) { 0 } else { kind.hours }
   @check_hours(hours)
+  prove every wreck in @yard.wrecks {
+    if kind.assembly is some(outer) and wreck.spot(outer) == :shelved(slot) { wreck.model == host }
+  }
+
+  prove @catalog.shares(kind, @yard.wrecks[piece.wreck].model, host)
   part = @yard.bolt(kind, place, slot)
+  proof fitting_a_spare(@catalog, was.yard, @yard, part, slot)
   @hours -= hours
   part
+}
+
+proof fn fitting_a_spare(catalog: Catalog, was: Yard, now: Yard, part: Part, slot: Slot) {
+  require assemblies_fit(catalog, was), now.has_moved(was, [part], :shelved(slot))
+  require every id, wreck in was.wrecks { now.wrecks[id].model == wreck.model }
+  require part.wreck < was.wrecks.size
+    and part.kind.assembly is some(outer)
+    and every host in was.wrecks {
+      if host.spot(outer) == :shelved(slot) {
+        catalog.shares(part.kind, was.wrecks[part.wreck].model, host.model)
+      }
+    }
+
+  claim assemblies_fit(catalog, now)
+
+  prove every id: Int, kind: Kind {
+    yard.lists([part], id, kind) == (id == part.wreck and kind == part.kind)
+  }
 }
 
 // Emptying a slot of the shelf takes no time.
@@ -477,6 +505,21 @@ pub fn Game.sell(edit self, number: Int, place: Place) -> Sale {
   }
 
   @check_hours(hours_to_sell(piece))
+
+  // A component fits the assembly's model, whose own components would fit the buyer's.
+  spec model = @yard.wrecks[piece.wreck].model
+  prove @catalog.shares(piece.kind, model, call.car.model)
+  prove every part in piece.parts {
+    yard.lists(piece.parts, part.wreck, part.kind)
+      and part.wreck < @yard.wrecks.size
+      and piece.kind.includes(part.kind)
+      and @catalog.shares(part.kind, @yard.wrecks[part.wreck].model, model)
+  }
+
+  prove every part in piece.parts {
+    @catalog.shares(part.kind, @yard.wrecks[part.wreck].model, call.car.model)
+  }
+
   kinds = kinds_of(piece.parts)
   sale = @yard.sell(piece.kind, place, call.car.model, price_for(call, kinds), @week)
   @town.serve(number, kinds)

@@ -4,7 +4,7 @@ import ./game { Game, price_for, worth_to }
 import ./notebook { Verdict }
 import ./parts { Kind }
 import ./town { Call }
-import ./yard { Place, Slot, Spot, Stack, WreckId, Yard, kinds_of, shelf_size }
+import ./yard { Place, Slot, Spot, Stack, WreckId, Yard, filtering_twice, kinds_of, shelf_size }
 
 // A hull, or a slot of the shelf that has something in it, and the wreck that it's named after.
 pub data Holding { place: Place, wreck: WreckId, spot: Spot, is_buried: Bool }
@@ -65,7 +65,7 @@ pub fn holdings(game: Game) -> List<Holding> {
 }
 
 // Returns true if a hull or a slot has the part that a caller wants, with this verdict.
-spec fn answers(game: Game, call: Call, verdict: Verdict, id: WreckId, spot: Spot) -> Bool {
+pub spec fn answers(game: Game, call: Call, verdict: Verdict, id: WreckId, spot: Spot) -> Bool {
   any donor, wreck in game.yard.wrecks {
     game.yard.is_at(donor, call.request.kind, id, spot)
       and game.notebook.verdict(call.request.kind, wreck.model, call.car.model) == verdict
@@ -110,6 +110,14 @@ pub fn offer_for(game: Game, call: Call, holding: Holding) -> Int {
   claim result == worth_to(call, game.yard, holding.wreck, holding.spot)
 
   parts = kinds_of(game.yard.parts_at(holding.wreck, holding.spot))
+  spec wanted = call.request.kind
+  proof filtering_twice(
+    Kind.all,
+    part => game.yard.has_at(part, holding.wreck, holding.spot),
+    part => wanted.includes(part),
+    part => (part == wanted or part.assembly == wanted)
+      and game.yard.has_at(part, holding.wreck, holding.spot),
+  )
   price_for(call, parts.filter(part => call.request.kind.includes(part)))
 }
 

@@ -148,6 +148,18 @@ spec fn offer_at(game: Game, call: Call, place: Place) -> Int {
   }
 }
 
+// A bolted component isn't of the wreck that its slot is listed under, but the offer is the same.
+proof fn offers_as_listed(game: Game, call: Call) {
+  claim every place: Place {
+    if game.yard.uncovered(place) returns (id, spot) {
+      can_sell(game, call, place) == leads.answers(game, call, :fits, id, spot)
+        and if can_sell(game, call, place) {
+          offer_at(game, call, place) == rules.worth_to(call, game.yard, id, spot)
+        }
+    }
+  }
+}
+
 fn best_place(game: Game, number: Int) -> Place {
   // If any uncovered part is known to fit, it picks one. No other fetches more, and the shelf wins
   // a tie.
@@ -160,6 +172,7 @@ fn best_place(game: Game, number: Int) -> Place {
     }
   }
 
+  proof if game.town.call(number) is some(call) { offers_as_listed(game, call) }
   leads.leads(game, game.call(number), :fits).first()?.place
     else fail Refusal.nothing_fits(call: number)
 }

@@ -17,10 +17,24 @@ fn Basis.of(self, kind: Kind) -> Int {
 // Each part of another wreck earns that wreck a share, rounded down, and `owner` gets the rest.
 pub fn split(paid: Size, owner: WreckId, parts: [Part], basis: Basis) -> List<Share> {
   claim accounts_for(result, paid, owner, parts)
+  claim every id: WreckId {
+    id == owner or total_for(id, result) == parts.sum(part => due_to(id, part, paid, parts, basis))
+  }
 
   whole = parts.sum(part => basis.of(part.kind))
   var shares = List<Share>(), rest: Int = paid
-  for part in parts {
+  for at, part in parts {
+    invariant shares.sum(share => share.amount) + rest == paid
+    invariant (paid - rest) * whole <= paid * parts[..at].sum(done => basis.of(done.kind))
+    invariant every share in shares {
+      share.amount >= 0 and any one in parts { one.wreck == share.wreck }
+    }
+
+    invariant every id: WreckId {
+      id == owner
+        or total_for(id, shares) == parts[..at].sum(done => due_to(id, done, paid, parts, basis))
+    }
+
     if part.wreck == owner { continue }
     amount = paid * basis.of(part.kind) / whole
     shares.push(Share { wreck: part.wreck, amount })
@@ -31,6 +45,20 @@ pub fn split(paid: Size, owner: WreckId, parts: [Part], basis: Basis) -> List<Sh
   shares
 }
 
+// What one part of a deal earns for a wreck, in the words of the rule.
+spec fn due_to(id: Int, part: Part, paid: Int, parts: [Part], basis: Basis) -> Int {
+  (own, all) = match basis {
+    :price => (part.kind.price, parts.sum(one => one.kind.price))
+    :weight => (part.kind.kilos, parts.sum(one => one.kind.kilos))
+  }
+
+  if part.wreck == id and all > 0 { paid * own / all } else { 0 }
+}
+
+pub spec fn total_for(id: Int, shares: [Share]) -> Int {
+  shares.sum(share => if share.wreck == id { share.amount } else { 0 })
+}
+
 // Returns true if every dollar is in one share, nobody's is negative, and no outsider has one.
 pub spec fn accounts_for(shares: [Share], paid: Int, owner: Int, parts: [Part]) -> Bool {
   shares.sum(share => share.amount) == paid and every share in shares {
@@ -39,5 +67,32 @@ pub spec fn accounts_for(shares: [Share], paid: Int, owner: Int, parts: [Part]) 
 }
 
 pub fn credit_to(id: WreckId, shares: [Share]) -> Int {
+  claim result == total_for(id, shares)
+
   shares.sum(share => if share.wreck == id { share.amount } else { 0 })
+}
+
+// Adding up a deal's shares wreck by wreck counts each of them once.
+pub proof fn shared_once(shares: [Share], count: Int) {
+  require every share in shares { share.wreck < count }
+  claim range_list(0, count).sum(id => total_for(id, shares)) == shares.sum(share => share.amount)
+
+  prove every share in shares {
+    share.amount == range_list(0, count).sum(id => if share.wreck == id { share.amount } else { 0 })
+  } by {
+    one_of_range(share.wreck, share.amount, count)
+  }
+
+  sum_by_rows_or_columns(
+    range_list(0, count),
+    shares,
+    (id, share) => if share.wreck == id { share.amount } else { 0 },
+    id => total_for(id, shares),
+    share => share.amount,
+  )
+}
+
+proof fn one_of_range(wreck: Int, amount: Int, count: Int) {
+  claim range_list(0, count).sum(id => if wreck == id { amount } else { 0 })
+    == if 0 <= wreck < count { amount } else { 0 }
 }

@@ -1,7 +1,7 @@
 // The stacks of hulls, the shelf, and what has become of every part that came through the gate.
 import ./catalog { ModelId }
 import ./parts { Kind, kind_count }
-import ./shares { Share, accounts_for, credit_to, split }
+import ./shares { Share, accounts_for, credit_to, shared_once, split, total_for }
 import ./town { Fate }
 
 pub table Stack | letter: Str {
@@ -143,7 +143,9 @@ pub type Yard {
   }
 
   // A hull is on a stack until it's crushed, and never after.
-  claim every crushing in @crushings { crushing.wreck < @wrecks.size }
+  claim every crushing in @crushings {
+    crushing.wreck < @wrecks.size and every part in crushing.parts { part.wreck < @wrecks.size }
+  }
   claim every id in 0..@wrecks.size { @is_stacked(id) != @is_flattened(id) }
   claim every pub method { (old @crushings).is_prefix_of(@crushings) }
 
@@ -155,26 +157,7 @@ pub type Yard {
   }
 
   // A slot holds one piece: a part, and at most one of each component that it carries.
-  claim every id, wreck in @wrecks {
-    every other_id, other in @wrecks {
-      every kind: Kind {
-        if wreck.spot(kind) is :shelved(_) and other.spot(kind) == wreck.spot(kind) {
-          id == other_id
-        }
-      }
-    }
-  }
-  claim every wreck in @wrecks {
-    every other in @wrecks {
-      every kind: Kind {
-        every other_kind: Kind {
-          if wreck.spot(kind) is :shelved(_) and other.spot(other_kind) == wreck.spot(kind) {
-            @is_one_piece(kind, other_kind, wreck.spot(kind))
-          }
-        }
-      }
-    }
-  }
+  claim are_in_pieces(@wrecks)
 
   // Nothing is put back on a hull, and only bolting puts a component on an assembly.
   claim every pub method {
@@ -269,17 +252,108 @@ pub spec fn Yard.is_bare(self) -> Bool {
 }
 
 // Returns true if some wreck's part of this kind is in this slot.
-pub spec fn Yard.holds(self, kind: Kind, slot: Spot) -> Bool {
-  any wreck in @wrecks { wreck.spot(kind) == slot }
-}
+pub spec fn Yard.holds(self, kind: Kind, slot: Spot) -> Bool { has_one_in(@wrecks, kind, slot) }
 
 pub spec fn Yard.has_assembly(self, component: Kind, slot: Spot) -> Bool {
   component.assembly is some(outer) and @holds(outer, slot)
 }
 
-// Returns true if these two parts, which are in this slot, are one or are bolted together.
-spec fn Yard.is_one_piece(self, a: Kind, b: Kind, slot: Spot) -> Bool {
-  a == b or ((a.assembly else a) == (b.assembly else b) and @holds(a.assembly else a, slot))
+spec fn has_one_in(wrecks: [Wreck], kind: Kind, slot: Spot) -> Bool {
+  any wreck in wrecks { wreck.spot(kind) == slot }
+}
+
+// Returns true if any two parts in one slot are of different kinds, and belong to an assembly
+// that's there.
+spec fn are_in_pieces(wrecks: [Wreck]) -> Bool {
+  every id, wreck in wrecks {
+    every other_id, other in wrecks {
+      every kind: Kind, other_kind: Kind {
+        if wreck.spot(kind) is :shelved(_) and other.spot(other_kind) == wreck.spot(kind) {
+          if kind == other_kind {
+            id == other_id
+          } else {
+            outer = kind.assembly else kind
+            outer == (other_kind.assembly else other_kind)
+              and has_one_in(wrecks, outer, wreck.spot(kind))
+          }
+        }
+      }
+    }
+  }
+}
+
+// The slots stay in pieces when a part leaves with its components, for an empty slot or for good.
+proof fn taking_a_piece(
+  was: [Wreck],
+  now: [Wreck],
+  parts: [Part],
+  id: Int,
+  kind: Kind,
+  from: Spot,
+  to: Spot,
+) {
+  require are_in_pieces(was),
+    are_moved(now, was, parts, to),
+    0 <= id < was.size,
+    was[id].spot(kind) == from
+  require every donor, wreck in was {
+    every inner: Kind {
+      lists(parts, donor, inner)
+        == (kind.includes(inner)
+          and wreck.spot(inner) == from
+          and (donor == id or from is :shelved(_)))
+    }
+  }
+
+  require to is not :shelved(_) or every wreck in was {
+    every inner: Kind { wreck.spot(inner) != to }
+  }
+
+  claim are_in_pieces(now)
+
+  prove now[id].spot(kind) == to
+  prove every donor, wreck in was {
+    every outer: Kind {
+      if wreck.spot(outer) is :shelved(_) and not lists(parts, donor, outer) {
+        now[donor].spot(outer) == wreck.spot(outer) and has_one_in(now, outer, wreck.spot(outer))
+      }
+    }
+  }
+}
+
+proof fn emptying_a_place(was: [Wreck], now: [Wreck], parts: [Part], id: Int, from: Spot) {
+  require are_in_pieces(was), are_moved(now, was, parts, :scrapped)
+  require every donor, wreck in was {
+    every kind: Kind {
+      lists(parts, donor, kind)
+        == (wreck.spot(kind) == from and (donor == id or from is :shelved(_)))
+    }
+  }
+
+  claim are_in_pieces(now)
+
+  prove every donor, wreck in was {
+    every outer: Kind {
+      if wreck.spot(outer) is :shelved(_) and wreck.spot(outer) != from {
+        now[donor].spot(outer) == wreck.spot(outer) and has_one_in(now, outer, wreck.spot(outer))
+      }
+    }
+  }
+}
+
+proof fn bolting_on(was: [Wreck], now: [Wreck], part: Part, slot: Slot) {
+  require are_in_pieces(was), are_moved(now, was, [part], :shelved(slot))
+  require part.kind.assembly is some(outer) and has_one_in(was, outer, :shelved(slot))
+  require not has_one_in(was, part.kind, :shelved(slot))
+  claim are_in_pieces(now)
+
+  prove every donor, wreck in was {
+    every outer: Kind {
+      if outer.assembly is none {
+        now[donor].spot(outer) == wreck.spot(outer) and has_one_in(now, outer, wreck.spot(outer))
+      }
+    }
+  }
 }
 
 spec fn is_same_or_topped(lower: [WreckId], higher: [WreckId]) -> Bool {
@@ -319,6 +393,11 @@ pub fn Yard.has_room(self, stack: Stack) -> Bool { @hulls(stack).size < stack_he
 pub fn Yard.shelved_in(self, slot: Slot) -> WreckId? {
   claim (result is none) == not @wrecks.any(wreck => wreck.spots.has(:shelved(slot)))
   claim if result is some(id) { id < @wrecks.size and @wrecks[id].spots.has(:shelved(slot)) }
+  claim every id, wreck in @wrecks {
+    every kind: Kind {
+      if kind.assembly is none and wreck.spot(kind) == :shelved(slot) { result == id }
+    }
+  }
 
   for kind in Kind.all {
     if @wrecks.find_where(wreck => wreck.spot(kind) == :shelved(slot)) is some(id) { return id }
@@ -371,6 +450,7 @@ pub spec fn Yard.has_at(self, kind: Kind, id: Int, spot: Spot) -> Bool {
 // another's.
 pub fn Yard.donor(self, kind: Kind, id: WreckId, spot: Spot) -> WreckId? {
   claim every donor: WreckId { (result == donor) == @is_at(donor, kind, id, spot) }
+  claim (result is not none) == @has_at(kind, id, spot)
 
   if @wrecks[id].spot(kind) == spot { return id }
   if spot is :shelved(_) { @wrecks.find_where(wreck => wreck.spot(kind) == spot) } else { none }
@@ -378,7 +458,8 @@ pub fn Yard.donor(self, kind: Kind, id: WreckId, spot: Spot) -> WreckId? {
 
 // Returns all that's on a wreck's hull or in its slot, with an assembly before its components.
 pub fn Yard.parts_at(self, id: WreckId, spot: Spot) -> List<Part> {
-  claim every part: Part { result.has(part) == @is_at(part.wreck, part.kind, id, spot) }
+  claim every donor: Int, kind: Kind { lists(result, donor, kind) == @is_at(donor, kind, id, spot) }
+  claim kinds_of(result) == Kind.all.filter(kind => @has_at(kind, id, spot))
 
   Kind.all.filter_map(kind => Part { wreck: try @donor(kind, id, spot), kind })
 }
@@ -392,16 +473,43 @@ pub fn Yard.reach(self, kind: Kind, place: Place) -> Piece {
   }
 
   claim if succeeds {
-    every part: Part {
-      result.parts.has(part)
-        == ((part.kind == kind or part.kind.assembly == kind)
-          and @is_at(part.wreck, part.kind, result.wreck, result.spot))
+    every donor: Int, inner: Kind {
+      lists(result.parts, donor, inner)
+        == ((inner == kind or inner.assembly == kind)
+          and @is_at(donor, inner, result.wreck, result.spot))
     }
+  }
+
+  claim if succeeds {
+    kinds_of(result.parts) == Kind.all.filter(
+      inner => (inner == kind or inner.assembly == kind)
+        and @has_at(inner, result.wreck, result.spot)
+    )
   }
 
   (id, spot) = @uncovered(place)
   wreck = @donor(kind, id, spot) else fail Refusal.no_such_part(kind, place)
-  Piece { wreck, kind, spot, parts: @parts_at(id, spot).filter(part => kind.includes(part.kind)) }
+  there = @parts_at(id, spot)
+  parts = there.filter(part => kind.includes(part.kind))
+  prove kinds_of(parts) == kinds_of(there).filter(inner => kind.includes(inner))
+  prove every inner: Kind { @has_at(inner, id, spot) == @has_at(inner, wreck, spot) }
+  proof filtering_twice(
+    Kind.all,
+    inner => @has_at(inner, id, spot),
+    inner => kind.includes(inner),
+    inner => (inner == kind or inner.assembly == kind) and @has_at(inner, wreck, spot),
+  )
+  Piece { wreck, kind, spot, parts }
+}
+
+pub proof fn filtering_twice(
+  kinds: [Kind],
+  first: fn(Kind) -> Bool,
+  second: fn(Kind) -> Bool,
+  both: fn(Kind) -> Bool,
+) {
+  require every kind in kinds { both(kind) == (first(kind) and second(kind)) }
+  claim kinds.filter(first).filter(second) == kinds.filter(both)
 }
 
 // Returns true if it has a slot of its own, and isn't on a hull or an assembly.
@@ -495,7 +603,9 @@ pub fn Yard.pull(edit self, kind: Kind, place: Place) -> Slot {
   if @is_loose(piece) { fail Refusal.already_shelved(kind) }
 
   slot = @free_slot() else fail Refusal.shelf_full
+  spec was = @wrecks
   relocate(edit @wrecks, piece.parts, :shelved(slot))
+  proof taking_a_piece(was, @wrecks, piece.parts, piece.wreck, kind, piece.spot, :shelved(slot))
   slot
 }
 
@@ -526,6 +636,7 @@ pub fn Yard.bolt(edit self, kind: Kind, place: Place, slot: Slot) -> Part {
   _ = @assembly_without(kind, slot)
   part = Part { wreck: @reach(kind, place).wreck, kind }
   relocate(edit @wrecks, [part], :shelved(slot))
+  proof bolting_on(was.wrecks, @wrecks, part, slot)
   part
 }
 
@@ -561,9 +672,17 @@ pub fn Yard.sell(
   }
 
   piece = @reach(kind, place)
+  prove every part in piece.parts {
+    lists(piece.parts, part.wreck, part.kind)
+      and part.wreck < @wrecks.size
+      and @wrecks[part.wreck].spot(part.kind) == piece.spot
+  }
+
   shares = split(price, piece.wreck, piece.parts, :price)
   sale = Sale { wreck: piece.wreck, parts: piece.parts, buyer, price, shares, week }
+  spec was = @wrecks
   relocate(edit @wrecks, piece.parts, :sold)
+  proof taking_a_piece(was, @wrecks, piece.parts, piece.wreck, kind, piece.spot, :sold)
   @sales.push(sale)
   sale
 }
@@ -594,6 +713,7 @@ pub fn Yard.crush(edit self, place: Place, per_tonne: Size, week: Int) -> Crushi
       and result.wreck == id
       and result.parts == (old self).parts_at(id, spot)
       and result.price == (old self).scrap_value(id, spot, per_tonne)
+      and result.shares == split(result.price, id, result.parts, :weight)
       and @has_moved(old self, result.parts, :scrapped)
   }
 
@@ -610,16 +730,58 @@ pub fn Yard.crush(edit self, place: Place, per_tonne: Size, week: Int) -> Crushi
   parts = @parts_at(id, spot)
   shares = split(price, id, parts, :weight)
   crushing = Crushing { wreck: id, is_hull: spot is :on_hull, parts, price, shares, week }
+  spec was = @wrecks
   relocate(edit @wrecks, parts, :scrapped)
+  proof emptying_a_place(was, @wrecks, parts, id, spot)
   if place is :top(stack) | :level(stack, _) { _ = @stacks[Int(stack)].pop() }
   @crushings.push(crushing)
   crushing
 }
 
 // Returns what customers have paid for a wreck's parts.
-pub fn Yard.takings(self, id: WreckId) -> Int { @sales.sum(sale => credit_to(id, sale.shares)) }
+pub fn Yard.takings(self, id: WreckId) -> Int {
+  claim result == @sales.sum(sale => total_for(id, sale.shares))
+
+  @sales.sum(sale => credit_to(id, sale.shares))
+}
 
 // Returns what the crusher has paid for a wreck's hull and parts.
 pub fn Yard.scrap_takings(self, id: WreckId) -> Int {
+  claim result == @crushings.sum(crushing => total_for(id, crushing.shares))
+
   @crushings.sum(crushing => credit_to(id, crushing.shares))
+}
+
+// Between them, the wrecks' takings are all that customers and the crusher have paid, and no more.
+pub proof fn every_dollar_is_credited_once(yard: Yard) {
+  spec ids = range_list(0, yard.wrecks.size)
+  claim ids.sum(id => yard.sales.sum(sale => total_for(id, sale.shares)))
+    == yard.sales.sum(sale => sale.price)
+  claim ids.sum(id => yard.crushings.sum(crushing => total_for(id, crushing.shares)))
+    == yard.crushings.sum(crushing => crushing.price)
+
+  prove every sale in yard.sales { sale.price == ids.sum(id => total_for(id, sale.shares)) } by {
+    shared_once(sale.shares, yard.wrecks.size)
+  }
+
+  sum_by_rows_or_columns(
+    ids,
+    yard.sales,
+    (id, sale) => total_for(id, sale.shares),
+    id => yard.sales.sum(sale => total_for(id, sale.shares)),
+    sale => sale.price,
+  )
+  prove every crushing in yard.crushings {
+    crushing.price == ids.sum(id => total_for(id, crushing.shares))
+  } by {
+    shared_once(crushing.shares, yard.wrecks.size)
+  }
+
+  sum_by_rows_or_columns(
+    ids,
+    yard.crushings,
+    (id, crushing) => total_for(id, crushing.shares),
+    id => yard.crushings.sum(crushing => total_for(id, crushing.shares)),
+    crushing => crushing.price,
+  )
 }
