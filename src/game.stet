@@ -408,10 +408,6 @@ proof fn fitting_a_spare(catalog: Catalog, was: Yard, now: Yard, part: Part, slo
     }
 
   claim assemblies_fit(catalog, now)
-
-  prove every id: Int, kind: Kind {
-    yard.lists([part], id, kind) == (id == part.wreck and kind == part.kind)
-  }
 }
 
 // Emptying a slot of the shelf takes no time.

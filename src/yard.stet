@@ -771,6 +771,8 @@ pub proof fn every_dollar_is_credited_once(yard: Yard) {
     id => yard.sales.sum(sale => total_for(id, sale.shares)),
     sale => sale.price,
   )
+
+  // Scrap goes the same way: first each deal by itself, and then the two sums change places.
   prove every crushing in yard.crushings {
     crushing.price == ids.sum(id => total_for(id, crushing.shares))
   } by {
