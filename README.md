@@ -24,6 +24,17 @@ That buys a wrecked Zonda and sells its door. Its manual shows that the nose als
 owner calls the next week. `town` shows who will be calling in years to come, and `books` shows which
 wrecks have paid. A game is 60 weeks, one for each season.
 
+An engine, nose or door that lacks a component fetches less, but once it's on the shelf you can bolt on
+a spare that's known to fit. `try alternator B S1` finds out whether one does. In town 3:
+
+    bid 1 210 A
+    bid 3 190 B
+    pull engine A
+    bolt alternator B S1
+    sell 1
+
+The whole engine fetches $785, and the books credit $154 of it to the alternator's wreck.
+
 The game saves nothing, but a seed and its commands always replay. To keep a game, start it like this
 each time, and leave by Ctrl-D, since `quit` would be replayed too:
 
@@ -34,11 +45,16 @@ Parts
 - No part is in two sales, alone or inside an assembly. A sale lists exactly the parts that left, and
   nothing that's sold, crushed or ruined comes back into stock. A lot can't be bought twice.
 - When a buyer's car comes to auction, the parts that you sold them are ruined.
-- Nothing is put back on a hull or an assembly, a shelf slot holds one piece, and no part is left on a
-  hull that has gone.
-- What fits what never changes during a game, and everything that's sold fits the buyer's model.
+- Nothing is put back on a hull, a shelf slot holds one piece, and no part is left on a hull that has gone.
+- Bolting moves just the component that you named, so it never makes, loses or copies a part. It's
+  allowed only if that's known to fit, and every component on a shelved assembly does fit its model.
+- `bolt` with no place picks a spare that's known to fit, if there is one: the loose one in the lowest
+  slot, or else the first top hull's. It never robs a shelved assembly.
+- What fits what never changes during a game, and everything that's sold fits the buyer's model,
+  including each part of a rebuilt assembly.
 - When the notebook says that a part fits or won't fit, it's right. A trial uses the part that you
-  named, on the caller's car or the stack's top hull, and its answer is written down.
+  named, on the caller's car, the stack's top hull or the model of the slot's assembly, and its answer
+  is written down.
 
 Stacks
 - No part comes off a hull that has another on top of it, and no stack is over three high.
@@ -54,8 +70,12 @@ Calls and the auction
   a quarter of it, and a tie goes to them.
 
 Cash and hours
-- A bid, a sale, a trial, a manual and the work of pulling, moving and crushing are each allowed exactly
-  when the rules say, and take their stated cash and hours. A caller pays their rate for what they get.
+- A bid, a sale, a trial, a manual and the work of pulling, bolting, moving and crushing are each allowed
+  exactly when the rules say, and take their stated cash and hours. A caller pays their rate for what
+  they get.
+- Every dollar from parts or scrap is credited to exactly one wreck, which had a part or its hull in that
+  deal, and no share is negative. A bolted component earns its wreck a share by usual price, or as scrap
+  by weight, rounded down, and the assembly's wreck gets the rest.
 - The manual of a maker's first model is never sold, and that's the reason given, even if you're short
   of cash or hours.
 - Your hours stay between 0 and 12, and only a new week adds any.
@@ -68,8 +88,8 @@ Cash and hours
 
 The proofs begin once a line has been read as a command, and end before the answer is worded. They're
 about calls that return: indexes and arithmetic that aren't proved safe are checked at run time. They
-take the table of parts, a hull's scrap value and the calendar as given, and a maker's first model to
-be its first in the catalog.
+take the table of parts, the scrap value of a hull or a piece and the calendar as given, and a maker's
+first model to be its first in the catalog.
 
 The compiler also checks that only trials, manuals, the paper and the final reckoning ask what really
 fits, and that only a bid opens a rival's.
@@ -78,8 +98,10 @@ fits, and that only a bid opens a rival's.
 - How a line is read, that each command makes the move it names, and all that's printed. In random
   play, the calls, lots, stacks, shelf and notes on the page are compared with the game.
 - Which stack `bid` picks when you name none. It's only proved to pick one with room, if there is one.
-- A hull's scrap value, what closing the yard pays, the calendar, and that lots are appraised with that
-  week's town and prices.
+- Which refusal `bolt` or a trial on a slot gives when several apply. In random play, the answers to
+  `bolt`, the shelf and each wreck's takings are compared with a plain model.
+- The scrap value of a hull or a piece, what closing the yard pays, the calendar, and that lots are
+  appraised with that week's town and prices.
 - What a manual teaches, that each one that's sold lists all nine parts, and that a first model's weak
   spot is never told.
 - That the catalog is in order of launch.
