@@ -235,8 +235,8 @@ fn bid(edit game: Game, number: Int, amount: Size, stack: Stack) -> Text {
 }
 
 fn bolt(edit game: Game, kind: Kind, place: Place, slot: Slot) -> Text {
-  part = game.bolt(kind, place, slot)
   assembly = "the {game.yard.assembly_for(kind, slot).kind.name} at {Place.shelf(slot)}"
+  part = game.bolt(kind, place, slot)
   paragraph("You bolt the {wreck_name(game, part.wreck)}'s {kind.name} onto {assembly}.")
 }
 
