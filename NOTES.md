@@ -18,6 +18,8 @@ None.
     or hull in that deal.
 12. Bolting never makes, loses or copies a part, and none is sold twice, however often it's moved.
 13. Every part in a rebuilt assembly fits the car that it's sold for.
+14. A call is rung back once at most, and is never paid for twice.
+15. Ringing back never raises a caller's offer.
 
 ## Other rules
 - A turn is one week of each season. The lease is 15 years, and the score is the cash that's left.
@@ -60,6 +62,18 @@ None.
 - `bid` with no stack takes the lowest that holds nothing a caller is waiting for, if there is one, or
   else the lowest with room. Any part on a hull that's known to fit an open call counts, even a spare.
 - A car of 11 or older whose call goes unanswered may be scrapped, and come to auction without that part.
+- `ring CALL` takes 1 hour, and reopens a call that ran out unanswered at the end of last week. If its car
+  was scrapped then, there's nobody to ring back, since a request has to come from a car in town (rule 3).
+- A call that's rung back keeps its number and part. A rate above the usual price drops to the usual price
+  of what the caller gets, and any other rate stays.
+- It's then like any other call in its last week. If it goes unanswered again, an old car runs the same
+  risk of being scrapped, but the call is over for good.
+- Until it's rung back, a call that ran out is closed to `sell` and `try`, isn't on the week's page or in
+  `town MODEL`, and doesn't sway the stack that `bid` picks.
+- `ring` alone is free, and lists the calls that can be rung back as they'd look once reopened, even with
+  no hours left.
+- `ring` gives the first refusal that applies: a badly written line, a call that can't be rung back, and
+  too few hours.
 - A model has a weak spot, which its owners ask for most. Its manual names it, so that of a maker's
   first model is never told.
 - The manual of a maker's first model is refused, before any refusal for cash or hours, and whether or
