@@ -4,6 +4,7 @@ test parse {
   "bid 1 0"           => :bid(1, 0, none)
   "  sell   12 "      => :sell(12, none)
   "sell 12 S10"       => :sell(12, :shelf(10))
+  "ring"              => :callbacks
   "try 3 b"           => :try_on_caller(3, :top(:b))
   "try alt s1 d"      => :try_on_hull(:alternator, :shelf(1), :d)
   "try alt a s10"     => :try_on_assembly(:alternator, :top(:a), 10)

@@ -28,8 +28,15 @@ fn purse(game: Game) -> Text {
 
 fn phone(game: Game) -> Text {
   calls = game.town.calls()
-  if calls.is_empty() { return "The phone is quiet.\n" }
+  if calls.is_empty() { "The phone is quiet.\n" } else { call_table(game, calls) }
+}
 
+pub fn callbacks(game: Game) -> Text {
+  calls = game.town.callbacks(game.week)
+  if calls.is_empty() { "There's nobody to ring back.\n" } else { call_table(game, calls) }
+}
+
+fn call_table(game: Game, calls: [Call]) -> Text {
   var rows: List<List<Text>> = [["CALL", "From", "Car", "Wants", "Offer", "Waits", "Leads"]]
   for call in calls {
     request = call.request

@@ -53,12 +53,15 @@ fn perform(edit game: Game, command: Command) -> Text {
 
   // A command that's refused costs nothing, and nor does looking something up.
   claim if fails { identical(game, old game) }
-  claim if command is :look | :help | :books | :town(_) | :notes(_) { identical(game, old game) }
+  claim if command is :look | :help | :books | :callbacks | :town(_) | :notes(_) {
+    identical(game, old game)
+  }
 
   outcome = match command {
     :look => return week_page(game)
     :help => return help.utf8_lossy()
     :books => return books.ledger(game)
+    :callbacks => return screen.callbacks(game)
     :town(none) => return reports.census(game)
     :town(some(name)) => return reports.register(game, model_named(game, name))
     :notes(none) => return reports.interchanges(game, Kind.all)

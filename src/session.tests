@@ -450,3 +450,16 @@ test "a bolted component is tried, pulled and crushed by itself as its own wreck
   _ = reply(edit game, "crush s2")
   expect game.yard.scrap_takings(0) == game.yard.crushings[1].price > 0
 }
+
+test "ring lists last week's unanswered calls for free, at no more than the usual price" {
+  var game = Game(20)
+  expect reply(edit game, "ring") == "There's nobody to ring back.\n"
+  game.end_week()
+  expect reply(edit game, "ring").lines() == [
+    "CALL  From  Car               Wants     Offer  Waits  Leads",
+    "   1  Judd  '73 Halden Snipe  door       $260  no     on lot 3",
+    "   2  Voss  '73 Okuda Garnet  radiator   $140  no",
+    "   3  Webb  '73 Okuda Garnet  mirror      $70  no",
+  ]
+  expect game.hours == 12
+}

@@ -13,6 +13,7 @@ pub data Car {
   model: ModelId,
   year: Int,
   request: Request? = none,
+  lapsed: Request? = none,      // One that ran out last week, and can still be rung back.
   yard_parts: List<Kind> = [],  // The parts that it has had from the player.
 }
 
@@ -74,7 +75,11 @@ table ruin_percent(fate: Fate, kind: Kind) -> Int {
 pub fn Town.settle(catalog: Catalog, edit rng: Rng) -> Town {
   var town = Town {}
   for week in founding_week..1 { _ = town.live_through(week, catalog, edit rng) }
-  for edit car in town.cars { car.request = none }
+  for edit car in town.cars {
+    car.request = none
+    car.lapsed = none
+  }
+
   town.requests_made = 0
   town
 }
@@ -102,6 +107,19 @@ pub fn Town.call(self, number: Int) -> Call? {
 
   car = try @cars.first_where(car => car.request?.number == number)
   Call { car, request: try car.request }
+}
+
+// Returns a car's lapsed call as it would be if it were rung back this week. The hurry is over, so
+// nobody offers more than the usual price.
+fn Car.callback(self, week: Int) -> Call? {
+  lapsed = try @lapsed
+  request = Request { ..lapsed, percent: min(lapsed.percent, 100), last_week: week }
+  Call { car: Car { ..self, request, lapsed: none }, request }
+}
+
+// Returns the calls that can be rung back, oldest first, as they'd be once reopened.
+pub fn Town.callbacks(self, week: Int) -> List<Call> {
+  @cars.filter_map(car => car.callback(week)).sorted_by(call => call.request.number)
 }
 
 // Returns true if this call is closed and its car has these parts, and nothing else has changed.
@@ -193,15 +211,18 @@ pub fn Town.live_through(edit self, week: Int, catalog: Catalog, edit rng: Rng) 
       continue
     }
 
-    var request = car.request
+    var request = car.request, lapsed: Request? = none
     if request is some(open) {
-      if open.last_week < week { request = none }
+      if open.last_week < week {
+        lapsed = open
+        request = none
+      }
     } else if rng.below(1000) < breakdowns_per_thousand(this_year - car.year) {
       @requests_made += 1
       request = draw_request(@requests_made, catalog.models[car.model].weak_spot, week, edit rng)
     }
 
-    survivors.push(Car { ..car, request })
+    survivors.push(Car { ..car, request, lapsed })
   }
 
   var new_cars = List<Car>()

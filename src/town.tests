@@ -74,3 +74,23 @@ test "owners ask most for their model's weak spot, and wait 0 to 2 more weeks" {
     expect kind == weak_spot or 0 < 2 * requests.count(request => request.kind == kind) < most
   }
 }
+
+test "a call can be rung back just in the week after it ran out, if its car is still in town" {
+  var rng = random.new(0)
+  catalog = Catalog.generate(edit rng)
+  cars = List.filled_by(100, number => {
+    request = Request { number, kind: :gearbox, percent: 100, last_week: 1 }
+    Car { owner: "Owner {number}", model: 0, year: 1974, request }
+  })
+
+  var town = Town { cars: cars.reversed(), requests_made: 100 }
+  _ = town.live_through(1, catalog, edit rng)
+  expect town.callbacks(1).is_empty()
+
+  scrapped = town.live_through(2, catalog, edit rng).map(wreck => wreck.owner)
+  kept = cars.map(car => car.owner).filter(owner => not scrapped.has(owner))
+  expect 0 < kept.size < 100 and town.callbacks(2).map(call => call.car.owner) == kept
+
+  _ = town.live_through(3, catalog, edit rng)
+  expect town.callbacks(3).is_empty()
+}
