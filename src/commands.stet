@@ -12,6 +12,7 @@ pub type Command =
   | crush(Place)
   | sell(call: Int, Place?)
   | callbacks
+  | ring(call: Int)
   | try_on_caller(call: Int, Place)
   | try_on_hull(Kind, Place, host: Stack)
   | try_on_assembly(Kind, Place, host: Slot)
@@ -25,7 +26,7 @@ pub type Command =
 pub table Verb | usage: Str                                | example: Str {
   bid          | "bid LOT DOLLARS [STACK]"                 | "bid 2 250 A"
   sell         | "sell CALL [PLACE]"                       | "sell 7 A"
-  ring         | "ring [CALL]"                             | "ring"
+  ring         | "ring [CALL]"                             | "ring 7"
   trial        | "try CALL PLACE, or try PART PLACE STACK" | "try 7 A"
   pull         | "pull PART PLACE"                         | "pull engine A"
   bolt         | "bolt PART [PLACE] SLOT"                  | "bolt starter A S1"
@@ -80,6 +81,7 @@ fn parse_arguments(verb: Verb, words: [Str]) -> Command? {
     (:sell, [call]) => :sell(try call.to_int(), none)
     (:sell, [call, place]) => :sell(try call.to_int(), try parse_place(place))
     (:ring, []) => :callbacks
+    (:ring, [call]) => :ring(try call.to_int())
     (:trial, [call, place]) => :try_on_caller(try call.to_int(), try parse_place(place))
     (:trial, [kind, place, host]) => match try parse_place(host) {
       :top(stack) => :try_on_hull(try parse_kind(kind), try parse_place(place), stack)

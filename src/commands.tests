@@ -5,6 +5,7 @@ test parse {
   "  sell   12 "      => :sell(12, none)
   "sell 12 S10"       => :sell(12, :shelf(10))
   "ring"              => :callbacks
+  "RING 4"            => :ring(4)
   "try 3 b"           => :try_on_caller(3, :top(:b))
   "try alt s1 d"      => :try_on_hull(:alternator, :shelf(1), :d)
   "try alt a s10"     => :try_on_assembly(:alternator, :top(:a), 10)
@@ -27,6 +28,9 @@ test "a bad number, place or part is a mistake" {
     "bid 1 5 e",
     "sell",
     "sell x",
+    "ring frost",
+    "ring 4 5",
+    "ring 99999999999999999999",
     "crush s0",
     "crush s11",
     "crush a-1",

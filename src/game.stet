@@ -16,6 +16,7 @@ pub const hours_per_week = 12
 pub const crane_hours = 1
 pub const crusher_hours = 1
 pub const bolt_hours = 1
+pub const ring_hours = 1
 pub const trial_hours = 2
 pub const manual_hours = 3
 pub const manual_price = 90
@@ -30,6 +31,7 @@ pub type Refusal =
   | no_such_lot(Int)
   | lot_closed(Int)
   | no_such_call(Int)
+  | nobody_to_ring(Int)
   | not_launched
   | first_model(ModelId)
   | manual_owned
@@ -100,11 +102,12 @@ pub type Game {
   claim every pub method { @cash + (@rent_paid - old @rent_paid) >= min(old @cash, 0) }
   claim every pub method except [end_week] { @hours <= old @hours }
 
-  // The claims on `bid`, `sell` and `end_week` can't be bypassed by another move, even a new one.
+  // The claims on `bid`, `sell`, `ring_back` and `end_week` can't be bypassed by another move, even
+  // a new one.
   claim every pub method except [bid] { @yard.wrecks.size == old @yard.wrecks.size }
   claim every pub method except [bid, end_week] { identical(@lots, old @lots) }
   claim every pub method except [sell] { @yard.sales == old @yard.sales }
-  claim every pub method except [sell, end_week] { identical(@town, old @town) }
+  claim every pub method except [sell, ring_back, end_week] { identical(@town, old @town) }
   claim every pub method except [end_week] { @week == old @week }
 
   // No move digs out a buried hull and strips it too. Only closing the yard gets to the bottom.
@@ -437,6 +440,15 @@ fn Game.sell_for_scrap(edit self, place: Place) -> Crushing {
 
 pub fn Game.call(self, number: Int) -> Call {
   @town.call(number) else fail Refusal.no_such_call(number)
+}
+
+// Reopens a call that ran out unanswered at the end of last week.
+pub fn Game.ring_back(edit self, number: Int) -> Call {
+  if not @town.can_ring_back(number) { fail Refusal.nobody_to_ring(number) }
+  @check_hours(ring_hours)
+  @town.reopen(number, @week)
+  @hours -= ring_hours
+  @town.call(number) else panic("it has just been reopened")
 }
 
 // Returns what a caller pays for these parts. An assembly that's been robbed fetches less.

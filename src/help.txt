@@ -5,6 +5,9 @@ You work one week of each season, so the town ages a year in four turns.
                    on a quiet one. Rivals bid within a quarter of the guide.
   sell 7 [A]       Sell caller 7 a part that's known to fit. Off a hull, that
                    takes as long as pulling it. Off the shelf, it takes no time.
+  ring 7           Reopen call 7, which ran out last week, for this week.   1 h
+                   It works once, and they pay no more than the usual price.
+  ring             List the calls that you can ring back.
   try 7 A          Try the part at A on caller 7's car.                     2 h
   try door S1 B    Try the door in slot S1 on the hull at B.                2 h
   try mirror A S1  Try the mirror at A on the door in slot S1.              2 h

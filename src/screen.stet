@@ -54,7 +54,7 @@ fn call_table(game: Game, calls: [Call]) -> Text {
   columns(rows, "rlllr")
 }
 
-fn full_offer(call: Call) -> Int {
+pub fn full_offer(call: Call) -> Int {
   price_for(call, [call.request.kind] + call.request.kind.components())
 }
 

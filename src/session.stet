@@ -87,6 +87,7 @@ fn perform(edit game: Game, command: Command) -> Text {
       bolt(edit game, kind, place else spare_place(game, kind, slot), slot)
     :crush(place) => crush(edit game, place)
     :sell(number, place) => sell(edit game, number, place else best_place(game, number))
+    :ring(number) => ring(edit game, number)
     :try_on_caller(number, place) => {
       trial = game.try_on_caller(number, place)
       trial_story(game, trial)
@@ -269,6 +270,12 @@ fn sell(edit game: Game, number: Int, place: Place) -> Text {
   paragraph("{owner} pays {dollars(sale.price)} for {part}.{aside}")
 }
 
+fn ring(edit game: Game, number: Int) -> Text {
+  call = game.ring_back(number)
+  (part, offer) = (call.request.kind.name, dollars(screen.full_offer(call)))
+  paragraph("{call.car.owner} still needs the {part}, and offers {offer} this week.")
+}
+
 fn trial_story(game: Game, trial: Trial) -> Text {
   part = "The {game.catalog.models[trial.donor].title()}'s {trial.kind.name}"
   host = game.catalog.models[trial.host].title()
@@ -312,6 +319,7 @@ fn explain_game(game: Game, reason: rules.Refusal) -> Text {
     :no_such_lot(number) => "There's no lot {number} this week."
     :lot_closed(number) => "Lot {number} has been sold."
     :no_such_call(number) => "Nobody is waiting on call {number}."
+    :nobody_to_ring(number) => "There's nobody to ring back on call {number}."
     :not_launched => explain(:no_such_model)
     :first_model(id) => {
       model = game.catalog.models[id]

@@ -135,9 +135,9 @@ test "the help gives the real prices and hours" {
   expect text.lines().all(line => line.size <= wording.page_width)
 }
 
-test "the help explains bolting, a trial on a slot, and that quit pays the rent" {
+test "the help explains bolting, ringing back, a trial on a slot, and that quit pays the rent" {
   lines = help.utf8_lossy().lines().map(line => line.trim())
-  for start in ["bolt starter S1 ", "try mirror A S1 "] {
+  for start in ["bolt starter S1 ", "ring 7 ", "ring  ", "try mirror A S1 "] {
     expect lines.any(line => line.starts_with(start))
   }
 
@@ -462,4 +462,44 @@ test "ring lists last week's unanswered calls for free, at no more than the usua
     "   3  Webb  '73 Okuda Garnet  mirror      $70  no",
   ]
   expect game.hours == 12
+}
+
+test "a caller who's rung back pays the usual price of what they get, and only once" {
+  var game = Game(20)
+  continue_with(edit game, [
+    ("next", "\n== Week 2"),
+    ("bid 3 297", "Sold! "),
+    ("pull mirror a", "The mirror goes on the shelf"),
+    ("sell 1 a", "Nobody is waiting on call 1.\n"),
+    ("try 1 a", "Nobody is waiting on call 1.\n"),
+    (
+      "ring 1",
+      "June Judd still needs the door, and offers $260 this week.\n[$1,053, 10 hours left]\n",
+    ),
+    ("sell 1", "June Judd pays $190 for the door from"),
+    ("ring 1", "There's nobody to ring back on call 1.\n"),
+    ("sell 1", "Nobody is waiting on call 1.\n"),
+  ])
+}
+
+test "a call that's rung back and goes unanswered again is over for good" {
+  converse(20, [
+    ("next", "\n== Week 2"),
+    ("ring 1", "June Judd still needs the door"),
+    ("ring 2", "Yuki Voss still needs the radiator"),
+    ("next", "\n== Week 3"),
+    ("ring 1", "There's nobody to ring back on call 1.\n"),
+    ("ring 2", "There's nobody to ring back on call 2.\n"),
+    ("sell 1", "Nobody is waiting on call 1.\n"),
+  ])
+}
+
+test "there's nobody to ring back once the caller's car has gone to auction" {
+  var game = Game(20)
+  game.end_week()
+  expect game.call(9).request.last_week == 2
+  owner = copy game.call(9).car.owner
+  game.end_week()
+  expect game.lots.any(lot => lot.owner == owner)
+  expect reply(edit game, "ring 9") == "There's nobody to ring back on call 9.\n"
 }

@@ -5,7 +5,13 @@ import ./catalog { Catalog, ModelId }
 import ./parts { Kind, kind_count }
 
 // An owner's request for a part. They offer `percent` of its usual price, until `last_week` ends.
-pub data Request { number: Int, kind: Kind, percent: Int, last_week: Int }
+pub data Request {
+  number: Int,
+  kind: Kind,
+  percent: Int,
+  last_week: Int,
+  is_rung_back: Bool = false,
+}
 
 // A request is kept in its car, so it can't outlast the car or come from nowhere.
 pub data Car {
@@ -113,13 +119,30 @@ pub fn Town.call(self, number: Int) -> Call? {
 // nobody offers more than the usual price.
 fn Car.callback(self, week: Int) -> Call? {
   lapsed = try @lapsed
-  request = Request { ..lapsed, percent: min(lapsed.percent, 100), last_week: week }
+  request = Request {
+    ..lapsed,
+    percent: min(lapsed.percent, 100),
+    last_week: week,
+    is_rung_back: true,
+  }
+
   Call { car: Car { ..self, request, lapsed: none }, request }
 }
 
 // Returns the calls that can be rung back, oldest first, as they'd be once reopened.
 pub fn Town.callbacks(self, week: Int) -> List<Call> {
   @cars.filter_map(car => car.callback(week)).sorted_by(call => call.request.number)
+}
+
+pub fn Town.can_ring_back(self, number: Int) -> Bool {
+  @cars.any(car => car.lapsed?.number == number)
+}
+
+// Reopens a lapsed call until the end of this week.
+pub fn Town.reopen(edit self, number: Int, week: Int) {
+  for edit car in @cars {
+    if car.lapsed?.number == number and car.callback(week) is some(call) { car = call.car }
+  }
 }
 
 // Returns true if this call is closed and its car has these parts, and nothing else has changed.
@@ -214,7 +237,7 @@ pub fn Town.live_through(edit self, week: Int, catalog: Catalog, edit rng: Rng) 
     var request = car.request, lapsed: Request? = none
     if request is some(open) {
       if open.last_week < week {
-        lapsed = open
+        if not open.is_rung_back { lapsed = open }
         request = none
       }
     } else if rng.below(1000) < breakdowns_per_thousand(this_year - car.year) {

@@ -48,8 +48,9 @@ test "only a car of 11 or older is scrapped for want of a part, and it comes wit
   var rng = random.new(0)
   catalog = Catalog.generate(edit rng)
   (age, last_week, may_be_scrapped) = each((10, 0, false), (11, 0, true), (11, 1, false))
+  is_rung_back = each(false, true)
   cars = List.filled_by(100, number => {
-    request = Request { number, kind: :gearbox, percent: 100, last_week }
+    request = Request { number, kind: :gearbox, percent: 100, last_week, is_rung_back }
     Car { owner: "Ada Abbot", model: 0, year: 1985 - age, request }
   })
 
