@@ -9,6 +9,13 @@ const refusals: [u8] = embed "golden/bolt_refusals.txt"
 const robbing: [u8] = embed "golden/bolt_robbing.txt"
 const sold_alone: [u8] = embed "golden/bolt_sold_alone.txt"
 const shared_scrap: [u8] = embed "golden/bolt_shared_scrap.txt"
+const ring_usual_price: [u8] = embed "golden/ring_usual_price.txt"
+const ring_same_rate: [u8] = embed "golden/ring_same_rate.txt"
+const ring_closed_until_rung: [u8] = embed "golden/ring_closed_until_rung.txt"
+const ring_refusals: [u8] = embed "golden/ring_refusals.txt"
+const ring_hours: [u8] = embed "golden/ring_hours.txt"
+const ring_sold_in_time: [u8] = embed "golden/ring_sold_in_time.txt"
+const ring_paid_once: [u8] = embed "golden/ring_paid_once.txt"
 
 test "a seed has to be a number in range" with scenarios {
   scenarios.run(main, autostart: false, () => {
@@ -126,4 +133,42 @@ test "a rebuilt engine's scrap is shared by weight" with scenarios {
   lines = "bid 1 210 A, bid 3 190 B, pull nose B, pull radiator S1, bolt radiator S1, "
     + "pull engine A, bolt alternator S2, crush S2, books, quit"
   scenarios.run(main, autostart: false, () => check_game(3, lines, shared_scrap))
+}
+
+test "a caller who was in a hurry is rung back, and pays the usual price" with scenarios {
+  lines = "next, ring, ring 1, bid 3 297, sell 1, ring, books"
+  scenarios.run(main, autostart: false, () => check_game(20, lines, ring_usual_price))
+}
+
+test "a caller who offered less keeps their rate, and is back on every page" with scenarios {
+  lines = "next, next, ring, ring 2, ring 6, ring 5, look, town vortex, bid 5 307, sell 5, "
+    + "sell 6, ring"
+  scenarios.run(main, autostart: false, () => check_game(70, lines, ring_same_rate))
+}
+
+test "a call is closed until it's rung back, and is then tried and sold like any other"
+    with scenarios {
+  lines = "next, sell 4, try 4 A, ring 4, bid 4 283, ring 5, try 5 A, sell 4, ring"
+  scenarios.run(main, autostart: false, () => check_game(16, lines, ring_closed_until_rung))
+}
+
+test "ring refuses a bad line, and any call that didn't just run out" with scenarios {
+  lines = "ring, ring 4, next, ring 1, ring 99, ring 0, ring frost, ring 4 5, RING 4, ring 4, ring"
+  scenarios.run(main, autostart: false, () => check_game(16, lines, ring_refusals))
+}
+
+test "ringing back needs an hour, but the list doesn't" with scenarios {
+  lines = "next, bid 2 319, pull engine A, pull gearbox A, pull nose A, move A B, ring 3, "
+    + "ring 2, ring 1, ring, sell 3, ring 3"
+  scenarios.run(main, autostart: false, () => check_game(109, lines, ring_hours))
+}
+
+test "a call that was sold to can't be rung back" with scenarios {
+  lines = "bid 1 326, sell 1, next, ring, ring 1"
+  scenarios.run(main, autostart: false, () => check_game(20, lines, ring_sold_in_time))
+}
+
+test "a call that was rung back and sold to can't be rung back the next week" with scenarios {
+  lines = "next, ring 1, bid 3 297, sell 1, next, ring 1"
+  scenarios.run(main, autostart: false, () => check_game(20, lines, ring_paid_once))
 }

@@ -1,0 +1,60 @@
+
+== Week 2 of 60: Spring 1985 ===================================================
+CALL  From   Car                  Wants       Offer  Waits  Leads
+   1  Lund   '70 Corvane Squall   alternator   $133  no     on lot 3
+   2  Judd   '71 Okuda Pearl      radiator     $112  1 wk
+   3  Gill   '73 Halden Finch     door         $293  no     on lot 1, 4
+   6  Abbot  '74 Corvane Flurry   alternator   $141  no
+   7  Shah   '74 Corvane Flurry   engine       $726  1 wk
+   8  Shah   '74 Corvane Norther  starter      $111  no
+   9  Cole   '79 Corvane Norther  starter       $94  no
+  10  Cole   '81 Halden Raven     door         $296  no     on lot 6
+  11  Haas   '71 Halden Finch     door         $218  2 wk   on lot 1, 4
+  12  Moss   '75 Halden Finch     door         $270  1 wk   on lot 1, 4
+  13  Webb   '76 Halden Finch     door         $296  1 wk   on lot 1, 4
+  14  Haas   '77 Corvane Flurry   nose         $841  no
+
+LOT  Wreck               Good parts    In town  Scrap  Guide  Story
+  1  '70 Halden Finch    .a. . N.. Dm   14        $71   $121  worn out
+  2  '71 Halden Heron    .as . Nrh Dm    9       $117   $184  worn out
+  3  '71 Corvane Squall  .a. G Nrh D.    7       $124   $194  worn out
+  4  '74 Halden Finch    Ea. G Nr. Dm   14       $101   $226  worn out
+  5  '79 Halden Plover   Eas G ... Dm   13       $137   $189  front crash
+  6  '84 Halden Raven    Eas G Nrh Dm   22       $102   $190  rear crash
+
+The yard is empty. Room on the stacks: A 3, B 3, C 3, D 3
+
+The shelf is empty. Room on the shelf: 10
+
+[$1,350, 12 hours left] Rent is $150. The crusher pays $121 a tonne.
+Nobody is waiting on call 4.
+Nobody is waiting on call 4.
+Ada Frost still needs the engine, and offers $660 this week.
+[$1,350, 11 hours left]
+Sold! Milo Bassi's '74 Halden Finch is yours, on top of stack A.
+[$1,067, 11 hours left]
+Bert Zale still needs the alternator, and offers $130 this week.
+[$1,067, 10 hours left]
+The Halden Finch's alternator won't go on the Okuda Pearl: the pulley misses the
+belt. You note it down.
+[$1,067, 8 hours left]
+Ada Frost pays $550 for the engine with alternator from the '74 Halden Finch.
+[$1,617, 4 hours left]
+There's nobody to ring back.
+
+== The yard closes: Spring 1985 ================================================
+You hand in the keys, and the crusher takes what's left.
+
+WRECK             Bought  Paid  Parts  Scrap  Profit
+'74 Halden Finch  '85     $283   $550    $80    $347
+
+You made 1 sale, 0 of them to another model's owner.
+Your notebook holds 0 of the makers' 209 swaps.
+
+Starting cash  $1,500
+Parts sold       $550
+Scrap             $80
+Wrecks          -$283
+Manuals            $0
+Rent            -$300
+CASH           $1,547
