@@ -10,6 +10,9 @@ pub fn with_gift(seed: u32, gift: Size) -> Game {
   game
 }
 
+// Two owners may share a name, so a model that goes by names calls this once a week.
+pub fn name_owners_apart(edit game: Game) { town.tag_owners(edit game.town, game.week) }
+
 // Ends weeks until there's a lot to bid on, and buys it for a price that can't lose.
 fn Game.buy(edit self, stack: Stack) {
   while not @lots.any(lot => lot.is_open) { @end_week() }

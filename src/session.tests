@@ -48,6 +48,7 @@ test "a first week in town 7" {
 fn random_line(game: Game, edit rng: Rng) -> Text {
   calls = game.town.calls()
   call = if calls.is_empty() { 0 } else { calls[rng.below(calls.size)].request.number }
+  lapsed = rng.choice(game.town.callbacks(game.week))?.request.number else call
   (stack, other) = (Stack.all[rng.below(4)].letter, Stack.all[rng.below(4)].letter)
   places: List<Text> = [stack, stack, "{stack}{rng.between(1, 3)}", "S{rng.between(1, shelf_size)}"]
   place = places[rng.below(places.size)]
@@ -70,6 +71,8 @@ fn random_line(game: Game, edit rng: Rng) -> Text {
   ]
   rarer: List<Text> = [
     "crush {place}",
+    "ring",
+    "ring {lapsed}",
     "manual {model}",
     "notes {model}",
     "notes",

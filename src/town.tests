@@ -2,6 +2,13 @@ import ./calendar { final_week }
 
 pub fn with_cars(take cars: List<Car>) -> Town { Town { cars } }
 
+// Puts a tag of its own after each name that has none yet.
+pub fn tag_owners(edit town: Town, week: Int) {
+  for at, edit car in town.cars {
+    if not car.owner.has('#') { car.owner.add("#{week}.{at}") }
+  }
+}
+
 test "cars only come from the showroom, and only leave as wrecks" (seed: u32) {
   var rng = random.new(seed)
   catalog = Catalog.generate(edit rng)
