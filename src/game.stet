@@ -5,7 +5,7 @@ import ./calendar { final_week }
 import ./catalog { Catalog, ModelId }
 import ./notebook { Notebook }
 import ./parts { Kind }
-import ./town { Call, Town, count_of, count_served }
+import ./town { Call, Town, count_of, count_served, has_run_out }
 import ./yard {
   Crushing, Part, Piece, Place, Sale, Slot, Spot, Stack, Wreck, WreckId, Yard, kinds_of, shelf_size,
 }
@@ -110,6 +110,10 @@ pub type Game {
   claim every pub method except [sell, ring_back, end_week] { identical(@town, old @town) }
   claim every pub method except [end_week] { @week == old @week }
 
+  // `ring_back` leaves a call past ringing, and `sell` leaves it over. Since neither is ever
+  // undone, a call is rung back once at most, and is never paid for twice.
+  claim every pub method { @town.revives_nothing_of(old @town) }
+
   // No move digs out a buried hull and strips it too. Only closing the yard gets to the bottom.
   claim every pub method { @stage is not :trading or @yard.spares_the_buried(old @yard) }
 
@@ -166,8 +170,14 @@ spec fn Game.auctions_nothing_sold_to(self, was: Town) -> Bool {
   }
 }
 
+// Returns true if each call that can be rung back was open, on the same terms, and has run out.
+spec fn Game.rings_only_calls_of(self, was: Town) -> Bool {
+  every car in @town.cars { car.lapsed is none or has_run_out(car, was.cars, @week) }
+}
+
 fn Game.begin_week(edit self) {
   claim @auctions_losses_of(old @town) and @auctions_nothing_sold_to(old @town)
+  claim @town.revives_nothing_of(old @town) and @rings_only_calls_of(old @town)
 
   @week += 1
   @hours = hours_per_week
@@ -206,6 +216,9 @@ pub fn Game.end_week(edit self) {
 
   // A part that's been sold can't be bought back with its buyer's car, and sold again.
   claim if @week != was.week { @auctions_nothing_sold_to(was.town) }
+
+  // Only a call that was still open as last week ended can be rung back.
+  claim if @week != was.week { @rings_only_calls_of(was.town) }
 
   if @cash < 0 { return @close(:evicted) }
   @pay_rent()
@@ -444,6 +457,28 @@ pub fn Game.call(self, number: Int) -> Call {
 
 // Reopens a call that ran out unanswered at the end of last week.
 pub fn Game.ring_back(edit self, number: Int) -> Call {
+  spec was = old self
+  claim succeeds == (was.hours >= 1 and any car in was.town.cars { car.lapsed?.number == number })
+  claim if succeeds {
+    @town.has_only_reopened(was.town, number, was.week)
+      and @town.call(number) == result
+      and identical(self, Game { ..was, town: @town, hours: was.hours - 1 })
+  }
+
+  // It works only once.
+  claim if succeeds {
+    not was.town.is_past_ringing(number) and @town.is_past_ringing(number)
+  }
+
+  // Whatever the caller is sold, they pay no more for it than they first offered.
+  claim every car in was.town.cars {
+    if succeeds and car.lapsed is some(first) and first.number == number {
+      every usual: Size {
+        usual * result.request.percent / 100 <= usual * first.percent / 100
+      }
+    }
+  }
+
   if not @town.can_ring_back(number) { fail Refusal.nobody_to_ring(number) }
   @check_hours(ring_hours)
   @town.reopen(number, @week)
@@ -484,6 +519,9 @@ pub fn Game.sell(edit self, number: Int, place: Place) -> Sale {
   claim if succeeds {
     @town.call(number) is none and @cash == old @cash + result.price
   }
+
+  // The call wasn't over, and now it can't even be rung back.
+  claim if succeeds { not (old @town).is_over(number) and @town.is_over(number) }
 
   // A part that's uncovered and known to fit can always be sold, if there's time to pull it.
   spec was = old self

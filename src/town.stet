@@ -36,15 +36,48 @@ pub table Fate | title: Str {
 pub data Casualty { owner: Text, model: ModelId, year: Int, fate: Fate, good_parts: List<Kind> }
 
 pub type Town { pub readonly cars: List<Car> = [], requests_made: Int = 0 }
-  // A call's number names one car.
+  // A call's number names one car, even once it has lapsed.
   claim are_numbered_up_to(@cars, @requests_made)
+
+  // A lapsed call is its car's only one, and hasn't been rung back before.
+  claim every car in @cars { car.is_sound() }
+
+spec fn Car.has_call(self, number: Int) -> Bool {
+  @request?.number == number or @lapsed?.number == number
+}
+
+spec fn Car.is_sound(self) -> Bool {
+  if @lapsed is some(lapsed) { @request is none and not lapsed.is_rung_back }
+}
 
 spec fn are_numbered_up_to(cars: [Car], last: Int) -> Bool {
   every i, car in cars {
-    if car.request is some(request) {
+    if (car.request else car.lapsed) is some(request) {
       request.number <= last
-        and every j, other in cars { i == j or other.request?.number != request.number }
+        and every j, other in cars { i == j or not other.has_call(request.number) }
     }
+  }
+}
+
+// Returns true if this call was made, and is now neither open nor lapsed.
+pub spec fn Town.is_over(self, number: Int) -> Bool {
+  number <= @requests_made and every car in @cars { not car.has_call(number) }
+}
+
+// Returns true if this call has been rung back, or is over.
+pub spec fn Town.is_past_ringing(self, number: Int) -> Bool {
+  number <= @requests_made and every car in @cars { not car.may_yet_be_rung(number) }
+}
+
+spec fn Car.may_yet_be_rung(self, number: Int) -> Bool {
+  @has_call(number) and @request?.is_rung_back != true
+}
+
+// Returns true if no call has come back from being over, or from being past ringing.
+pub spec fn Town.revives_nothing_of(self, was: Town) -> Bool {
+  every number: Int {
+    (@is_over(number) or not was.is_over(number))
+      and (@is_past_ringing(number) or not was.is_past_ringing(number))
   }
 }
 
@@ -138,8 +171,26 @@ pub fn Town.can_ring_back(self, number: Int) -> Bool {
   @cars.any(car => car.lapsed?.number == number)
 }
 
+// Returns true if this lapsed call is open for this week, at its old rate or else the usual price,
+// and nothing else has changed.
+pub spec fn Town.has_only_reopened(self, was: Town, number: Int, week: Int) -> Bool {
+  @cars.size == was.cars.size and every at, car in was.cars {
+    if car.lapsed is some(lapsed) and lapsed.number == number {
+      @cars[at].request is some(request)
+        and @cars[at] == Car { ..car, request, lapsed: none }
+        and (request.number, request.kind, request.last_week) == (number, lapsed.kind, week)
+        and request.percent == (if lapsed.percent > 100 { 100 } else { lapsed.percent })
+        and request.is_rung_back
+    } else {
+      @cars[at] == car
+    }
+  }
+}
+
 // Reopens a lapsed call until the end of this week.
 pub fn Town.reopen(edit self, number: Int, week: Int) {
+  claim @has_only_reopened(old self, number, week) and @revives_nothing_of(old self)
+
   for edit car in @cars {
     if car.lapsed?.number == number and car.callback(week) is some(call) { car = call.car }
   }
@@ -160,7 +211,7 @@ pub spec fn Town.has_only_served(self, was: Town, number: Int, parts: [Kind]) ->
 // Puts the parts in the caller's car, and closes the call.
 pub fn Town.serve(edit self, number: Int, parts: [Kind]) {
   claim @call(number) is none
-  claim @has_only_served(old self, number, parts)
+  claim @has_only_served(old self, number, parts) and @revives_nothing_of(old self)
 
   for edit car in @cars {
     if car.request?.number == number {
@@ -197,6 +248,14 @@ spec fn keeps_sold_parts(was: [Car], cars: [Car], wrecks: [Casualty]) -> Bool {
   }
 }
 
+// Returns true if this car's lapsed call was its open one, whose last week has gone by.
+pub spec fn has_run_out(car: Car, was: [Car], week: Int) -> Bool {
+  car.lapsed is some(lapsed) and lapsed.last_week < week and any before in was {
+    before.request == lapsed
+      and (before.owner, before.model, before.year) == (car.owner, car.model, car.year)
+  }
+}
+
 // Brings the town up to this week, and returns the cars that it lost.
 pub fn Town.live_through(edit self, week: Int, catalog: Catalog, edit rng: Rng) -> List<Casualty> {
   // Each car either stays or is returned as a casualty, and the only others are the new ones.
@@ -210,6 +269,10 @@ pub fn Town.live_through(edit self, week: Int, catalog: Catalog, edit rng: Rng) 
   }
 
   claim keeps_sold_parts(old @cars, @cars, result)
+  claim @revives_nothing_of(old self)
+
+  // A lapsed call is one that was open until now, on the very same terms.
+  claim every car in @cars { car.lapsed is none or has_run_out(car, old @cars, week) }
 
   this_year = year_of(week)
   var casualties = List<Casualty>(), survivors = List<Car>()
@@ -224,8 +287,22 @@ pub fn Town.live_through(edit self, week: Int, catalog: Catalog, edit rng: Rng) 
     invariant keeps_sold_parts(@cars[..at], survivors, casualties)
     invariant @requests_made >= old @requests_made and are_numbered_up_to(survivors, @requests_made)
     invariant every kept in survivors {
-      if kept.request is some(request) {
-        every later in @cars[at..] { later.request?.number != request.number }
+      if (kept.request else kept.lapsed) is some(request) {
+        every later in @cars[at..] { not later.has_call(request.number) }
+      }
+    }
+
+    invariant every kept in survivors { kept.is_sound() }
+    invariant every kept in survivors { kept.lapsed is none or has_run_out(kept, @cars, week) }
+    invariant every number: Int {
+      if (old self).is_over(number) {
+        every kept in survivors { not kept.has_call(number) }
+      }
+    }
+
+    invariant every number: Int {
+      if (old self).is_past_ringing(number) {
+        every kept in survivors { not kept.may_yet_be_rung(number) }
       }
     }
 
