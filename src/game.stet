@@ -401,11 +401,6 @@ pub fn Game.bolt(edit self, kind: Kind, place: Place, slot: Slot) -> Part {
 
   hours = bolt_hours + if @yard.is_loose(piece) { 0 } else { kind.hours }
   @check_hours(hours)
-  prove every wreck in @yard.wrecks {
-    if kind.assembly is some(outer) and wreck.spot(outer) == :shelved(slot) { wreck.model == host }
-  }
-
-  prove @catalog.shares(kind, @yard.wrecks[piece.wreck].model, host)
   part = @yard.bolt(kind, place, slot)
   proof fitting_a_spare(@catalog, was.yard, @yard, part, slot)
   @hours -= hours

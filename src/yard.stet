@@ -693,8 +693,6 @@ pub proof fn every_dollar_is_credited_once(yard: Yard) {
   // Scrap goes the same way: first each deal by itself, and then the two sums change places.
   prove every crushing in yard.crushings {
     crushing.price == ids.sum(id => total_for(id, crushing.shares))
-  } by {
-    shared_once(crushing.shares, yard.wrecks.size)
   }
 
   sum_by_rows_or_columns(
