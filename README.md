@@ -35,6 +35,18 @@ a spare that's known to fit. `try alternator B S1` finds out whether one does. I
 
 The whole engine fetches $785, and the books credit $154 of it to the alternator's wreck.
 
+A caller who gave up last week can be rung back, once, for an hour of your time. They wait just this
+week, and pay no more than the usual price. `ring` alone lists them. In town 20:
+
+    next
+    ring
+    ring 1
+    bid 3 297
+    sell 1
+
+June Judd had offered $426 for a door, and now pays $260. If a caller's car has gone to auction, there's
+nobody to ring.
+
 The game saves nothing, but a seed and its commands always replay. To keep a game, start it like this
 each time, and leave by Ctrl-D, since `quit` would be replayed too:
 
@@ -61,8 +73,12 @@ Stacks
 - A new hull goes on top, only a top hull is moved, and a hull leaves only by being crushed.
 
 Calls and the auction
-- Every call on the list, and every buyer, is a car in town. Every car's request is on the list, under
-  a number of its own. A sale closes its own call, and no other.
+- Every call on the list, and every buyer, is a car in town. Every car's open request is on the list,
+  under a number of its own. A sale closes its own call, and no other.
+- A call is rung back once at most, and is never paid for twice.
+- Only a call that was still open as last week ended can be rung back. That takes 1 hour, and reopens it
+  for this week with its own number and part. No other call is touched.
+- Ringing back never raises a caller's offer. A rate above the usual price drops to it, and any other stays.
 - `sell` with no place picks an uncovered part that's known to fit, if there is one. No other such part
   fetches more, and the shelf wins a tie.
 - Each week has a lot for every car that left the road, counted by model and year.
@@ -97,6 +113,9 @@ fits, and that only a bid opens a rival's.
 ## What's only tested
 - How a line is read, that each command makes the move it names, and all that's printed. In random
   play, the calls, lots, stacks, shelf and notes on the page are compared with the game.
+- That every call that ran out last week can be rung back if its car is still in town, and that `ring`
+  lists just those. In whole leases of random ringing and selling, the calls, the offers and the answers
+  to `ring` are compared with a plain model.
 - Which stack `bid` picks when you name none. It's only proved to pick one with room, if there is one.
 - Which refusal `bolt` or a trial on a slot gives when several apply. In random play, the answers to
   `bolt`, the shelf and each wreck's takings are compared with a plain model.
