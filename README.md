@@ -73,42 +73,44 @@ Stacks
 - A new hull goes on top, only a top hull is moved, and a hull leaves only by being crushed.
 
 Calls and the auction
-- Every call on the list, and every buyer, is a car in town. Every car's open request is on the list,
-  under a number of its own. A sale closes its own call, and no other.
+- Every open call comes from a car in town, and so does every buyer. Each open call is among the week's
+  calls, under a number of its own. A sale closes its own call, and no other.
 - A call is rung back once at most, and is never paid for twice.
 - Only a call that was still open as last week ended can be rung back. That takes 1 hour, and reopens it
-  for this week with its own number and part. No other call is touched.
-- Ringing back never raises a caller's offer. A rate above the usual price drops to it, and any other stays.
+  with the same number and part. No other call is touched. That it closes again as the week ends is
+  only tested.
+- Ringing back never raises a caller's offer. An offer above the usual price drops to that price, and
+  any other stays as it was.
 - `sell` with no place picks an uncovered part that's known to fit, if there is one. No other such part
   fetches more, and the shelf wins a tie.
-- Each week has a lot for every car that left the road, counted by model and year.
-- A lot's guide counts the cars of its own model that are 7 or older, and no others. Rivals bid within
-  a quarter of it, and a tie goes to them.
+- Each week has a lot for every car that left the road, of the same model and year.
+- The only cars in town that raise a lot's guide price are those of its own model that are 7 or older.
+  Rivals bid within a quarter of the guide, and a tie goes to them.
 
 Cash and hours
 - A bid, a sale, a trial, a manual and the work of pulling, bolting, moving and crushing are each allowed
-  exactly when the rules say, and take their stated cash and hours. A caller pays their rate for what
-  they get.
+  exactly when the rules say, and take their stated cash and hours. A caller pays what they offered,
+  or less in proportion if a component is missing.
 - Every dollar from parts or scrap is credited to exactly one wreck, which had a part or its hull in that
   deal, and no share is negative. A bolted component earns its wreck a share by usual price, or as scrap
   by weight, rounded down, and the assembly's wreck gets the rest.
 - The manual of a maker's first model is never sold, and that's the reason given, even if you're short
   of cash or hours.
 - Your hours stay between 0 and 12, and only a new week adds any.
-- Your cash matches the books, and only the rent can put you in debt. Ending a week in debt is
-  eviction, and otherwise the lease ends after week 60. Closing the yard scraps all that's in it,
-  and no command is carried out after that.
+- Your cash matches the books, and only the rent can put you in debt. If you type `next` while you're in
+  debt, you're evicted. Otherwise the lease ends after week 60.
+- Closing the yard scraps all that's in it, and no command is carried out after that.
 - Each week's rent is paid once, as you end that week or quit in it, unless you're already in debt.
   Quitting in week 60 leaves exactly the cash that `next` would.
 - A command that's refused changes nothing, and nor does looking something up.
 
-The proofs begin once a line has been read as a command, and end before the answer is worded. They're
-about calls that return: indexes and arithmetic that aren't proved safe are checked at run time. They
-take the table of parts, the scrap value of a hull or a piece and the calendar as given, and a maker's
-first model to be its first in the catalog.
+The proofs are about the moves themselves. That your line makes the move you meant, and that the screen
+shows the result truly, are only tested. Nor do the proofs rule out a crash. They take as given the
+parts' prices, weights and hours, what a hull or a piece is worth as scrap, the calendar, and the order
+in which the models were launched.
 
-The compiler also checks that only trials, manuals, the paper and the final reckoning ask what really
-fits, and that only a bid opens a rival's.
+The compiler also checks that only trials, manuals, the paper and the final reckoning can look up what
+really fits, and that a rival's bid stays sealed until you make yours.
 
 ## What's only tested
 - How a line is read, that each command makes the move it names, and all that's printed. In random
@@ -125,7 +127,8 @@ fits, and that only a bid opens a rival's.
   spot is never told.
 - That the catalog is in order of launch.
 - That the notebook draws its conclusions and keeps them, and that the rumors are true.
-- How the town ages: who calls, for what and for how long, and which cars leave the road.
+- How the town ages: who calls, for what and for how long, that an offer stays the same while its
+  caller waits, and which cars leave the road.
 - That the end of input is taken as `quit`, and that a seed replays.
 - That a seed gives the same town from one version to the next, in 21 towns over the whole lease.
 - The balance: simple players show that crushing alone fails, and that learning swaps and keeping
