@@ -26,3 +26,34 @@ The program does what NOTES.md says in each of these, but a player might not exp
 4. **A game kept from before the ticket changes if its moves have a line like `ring 1`,** which used to be
    a mistake. In town 20, `next`, `ring 1`, `next` now has five lots in week 3, where it had six, so later
    bids may land on other wrecks, with no warning. Few players will have typed such a line.
+
+## 2027-01-07, a second look, at the pages and the notebook
+No bug was found. The four points above still stand.
+
+### What was tried
+- 300 towns, 217 of them to week 60, played through the built program and compared with a separate model
+  that was given each town's true swaps. It checked what the first review didn't:
+  - the Leads and "In town" columns on 75,000 pages, and 17,800 stacks that `bid` picked;
+  - 12,700 trials and 4,000 manuals, and that `notes` prints all that follows from them and no more;
+  - `town` against `town MODEL` and the calls, and that no page is given for a model before its launch;
+  - 3,800 papers, with their launches, favorites and rumors;
+  - the closing page's count of swaps, and that no line is over 80 columns.
+- That each of those games ends the same when it's replayed without its lookups.
+- The opening and closing of 20,000 more seeds, and that a town with no `--seed` replays from its number.
+- The 14 cases of the two tickets before `ring`, which still print the same.
+- A kept game that's cut off by Ctrl-C or a closed terminal, and one that's ended by `quit` and got back by
+  deleting that line. Odd options, and a folder as input.
+
+### For the owner to decide
+None of these breaks a written rule, but each can cost a player something.
+1. **`sell` with no place robs a shelved assembly though a loose spare is at hand.** In town 1, type
+   `bid 2 263 A`, `bid 6 332 B`, `pull nose A`, `pull headlamp B`, `sell 6`. It sells the headlamp off the nose
+   in S1, without saying so, and leaves the loose one in S2. Bolting that on takes an hour. `bolt` with no
+   place never robs an assembly, so a player may expect the same here.
+2. **A robbed assembly's lead hides a whole one that's buried.** In town 186, `bid 3 474 A`, `bid 2 492 A`,
+   `look` shows just "FITS A for $630" on call 3. After `move A B`, the same call pays $780.
+3. **"crushed in '85" hides what's left to try,** and did so in about one lead in five of the games above.
+   In town 8, `bid 2 238 A`, `bid 5 462 B`, `crush B`, `look` shows only that on call 3, which reads as a lost
+   sale. Yet `try 3 A`, `sell 3` earns $104. The help does give the leads in this order.
+4. **A comma anywhere in a bid is ignored.** In town 7, `bid 3 12,50` pays $1,250 for a lot whose guide is
+   $192, though `bid 3 250.00` is refused.
