@@ -16,6 +16,7 @@ const ring_refusals: [u8] = embed "golden/ring_refusals.txt"
 const ring_hours: [u8] = embed "golden/ring_hours.txt"
 const ring_sold_in_time: [u8] = embed "golden/ring_sold_in_time.txt"
 const ring_paid_once: [u8] = embed "golden/ring_paid_once.txt"
+const bid_commas: [u8] = embed "golden/bid_commas.txt"
 
 test "a seed has to be a number in range" with scenarios {
   scenarios.run(main, autostart: false, () => {
@@ -171,4 +172,10 @@ test "a call that was sold to can't be rung back" with scenarios {
 test "a call that was rung back and sold to can't be rung back the next week" with scenarios {
   lines = "next, ring 1, bid 3 297, sell 1, next, ring 1"
   scenarios.run(main, autostart: false, () => check_game(20, lines, ring_paid_once))
+}
+
+test "a bid with a stray comma is a mistake, and costs nothing" with scenarios {
+  lines = "bid 3 12,50, bid 3 2,50 B, bid 3 ,250, bid 3 250,, bid 3 1,,250, bid 3 1,2500, "
+    + "bid 3 1250,000, bid 3 2,000, bid 3 1,000,000, bid 3 $1,250 B"
+  scenarios.run(main, autostart: false, () => check_game(7, lines, bid_commas))
 }
