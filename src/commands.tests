@@ -51,6 +51,27 @@ test "a bad number, place or part is a mistake" {
   expect parse(line) fails :misused(_)
 }
 
+// Returns every way to put up to two commas before, between and after these digits.
+fn with_any_commas(digits: Str) -> List<Text> {
+  gaps: List<Text> = ["", ",", ",,"]
+  var words = copy gaps
+  for digit in digits.chars {
+    words = words.flat_map(word => gaps.map(gap => "{word}{digit}{gap}"))
+  }
+
+  words
+}
+
+test "a sum is read only if it has no commas, or has them just where the game would print them" {
+  (sign, digits) = (each("", "$"), "12345678".first_bytes(each(1..=8)))
+  amount = Size(digits.to_int() else panic("they're digits"))
+  for word in with_any_commas(digits) {
+    command = parse("bid 1 {sign}{word}") catch :misused(:bid) { none }
+    is_well_written = word == digits or word == amount.with_commas()
+    expect (word, command) == (word, if is_well_written { :bid(1, amount, none) } else { none })
+  }
+}
+
 expect parse("dance") fails :unknown_verb
 
 test "each verb's example is a command" { expect parse(each(Verb.all).example) is not none }
