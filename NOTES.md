@@ -29,6 +29,8 @@ None.
   the end of the week.
 - The guide price is a wreck's scrap value and 4% of its good parts' prices, with 1% more for every three
   cars of that very model that are 7 or older. So young wrecks and swaps are bargains.
+- A sum with commas has one to three digits before the first, and exactly three after each. Any other
+  comma makes the bid a badly written line.
 - Rivals bid within a quarter of the guide, even after rounding.
 - A new hull goes on top of its stack, only a top hull can be moved, and only the crusher removes one.
 - A part can only be sold once it's known to fit. A model's own parts always are.

@@ -106,8 +106,14 @@ fn parse_arguments(verb: Verb, words: [Str]) -> Command? {
   }
 }
 
+// Commas may only mark the thousands, since a bid that's misread can't be undone.
 fn parse_dollars(word: Str) -> Size? {
-  Size.of(try word.trim_prefix("$").replace(",", "").parse_digits(10))
+  groups = word.trim_prefix("$").split(',').list()
+  if groups.size > 1 {
+    if not 1 <= groups[0].size <= 3 or groups[1..].any(group => group.size != 3) { return none }
+  }
+
+  Size.of(try groups.join("").parse_digits(10))
 }
 
 // No two kinds begin with the same letter, so any beginning of a name will do.

@@ -2,6 +2,7 @@ test parse {
   " \t"               => none
   "BID 2 $1,250 c"    => :bid(2, 1250, :c)
   "bid 1 0"           => :bid(1, 0, none)
+  "bid 1 0,050"       => :bid(1, 50, none)
   "  sell   12 "      => :sell(12, none)
   "sell 12 S10"       => :sell(12, :shelf(10))
   "ring"              => :callbacks
