@@ -17,6 +17,8 @@ const ring_hours: [u8] = embed "golden/ring_hours.txt"
 const ring_sold_in_time: [u8] = embed "golden/ring_sold_in_time.txt"
 const ring_paid_once: [u8] = embed "golden/ring_paid_once.txt"
 const bid_commas: [u8] = embed "golden/bid_commas.txt"
+const leads_buried_whole: [u8] = embed "golden/leads_buried_whole.txt"
+const leads_buried_best: [u8] = embed "golden/leads_buried_best.txt"
 
 test "a seed has to be a number in range" with scenarios {
   scenarios.run(main, autostart: false, () => {
@@ -178,4 +180,14 @@ test "a bid with a stray comma is a mistake, and costs nothing" with scenarios {
   lines = "bid 3 12,50, bid 3 2,50 B, bid 3 ,250, bid 3 250,, bid 3 1,,250, bid 3 1,2500, "
     + "bid 3 1250,000, bid 3 2,000, bid 3 1,000,000, bid 3 $1,250 B"
   scenarios.run(main, autostart: false, () => check_game(7, lines, bid_commas))
+}
+
+test "a whole nose under a robbed one gets a second line, on ring's list too" with scenarios {
+  lines = "bid 3 474 A, bid 2 492 A, look, next, ring, ring 3, sell 3"
+  scenarios.run(main, autostart: false, () => check_game(186, lines, leads_buried_whole))
+}
+
+test "the buried nose that fetches most is named until it's dug out" with scenarios {
+  lines = "bid 3 329 A, bid 2 240 A, bid 1 241 A, look, move A B, look, move A C, look, sell 2"
+  scenarios.run(main, autostart: false, () => check_game(516, lines, leads_buried_best))
 }
