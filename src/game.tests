@@ -10,6 +10,8 @@ pub fn with_gift(seed: u32, gift: Size) -> Game {
   game
 }
 
+pub fn restore_hours(edit game: Game) { game.hours = hours_per_week }
+
 // Two owners may share a name, so a model that goes by names calls this once a week.
 pub fn name_owners_apart(edit game: Game) { town.tag_owners(edit game.town, game.week) }
 

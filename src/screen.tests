@@ -1,3 +1,4 @@
+import ./crowding { crowded_yards }
 import ./game { plant, with_gift }
 import ./notebook { Verdict }
 import ./rebuilding { rebuilds }
@@ -179,27 +180,62 @@ fn has_part(game: Game, call: Call, wreck: Wreck, spot: yard.Spot, verdict: Verd
     and game.notebook.verdict(call.request.kind, wreck.model, call.car.model) == verdict
 }
 
-// Returns every place that has the caller's part, written as the page writes it.
-fn places_with(game: Game, call: Call, verdict: Verdict) -> List<Text> {
-  var found = List<Text>()
-  for id, wreck in game.yard.wrecks {
-    spot = wreck.spot(call.request.kind)
-    if not has_part(game, call, wreck, spot, verdict) { continue }
-    if spot is :shelved(slot) { found.push("S{slot}") }
-    for stack in Stack.all {
-      at = game.yard.hulls(stack).find(id) else continue
-      if spot is not :on_hull { continue }
-      is_top = at + 1 == game.yard.hulls(stack).size
-      found.push(if is_top { stack.letter } else { "({stack.letter}{at + 1})" })
+// A place that has a caller's part, written as the page writes it, and what they'd pay for that.
+data Source { place: Text, offer: Int, is_buried: Bool = false }
+
+fn offer_from(call: Call, kinds: [Kind]) -> Int {
+  wanted = call.request.kind
+  sold = kinds.filter(kind => kind == wanted or kind.assembly == wanted)
+  sold.sum(kind => kind.price) * call.request.percent / 100
+}
+
+// Returns every place that has the caller's part: the shelf, and then each stack from the top down.
+fn sources(game: Game, call: Call, verdict: Verdict) -> List<Source> {
+  wrecks = game.yard.wrecks
+  var found = List<Source>()
+  for slot in 1..=10 {
+    if not wrecks.any(wreck => has_part(game, call, wreck, :shelved(slot), verdict)) { continue }
+    kinds = wrecks.flat_map(wreck => wreck.parts_at(:shelved(slot)))
+    found.push(Source { place: "S{slot}", offer: offer_from(call, kinds) })
+  }
+
+  for stack in Stack.all {
+    ids = game.yard.hulls(stack)
+    for at, id in reverse ids {
+      if not has_part(game, call, wrecks[id], :on_hull, verdict) { continue }
+      is_buried = at + 1 < ids.size
+      place: Text = if is_buried { "({stack.letter}{at + 1})" } else { stack.letter }
+      offer = offer_from(call, wrecks[id].parts_at(:on_hull))
+      found.push(Source { place, offer, is_buried })
     }
   }
 
   found
 }
 
+// One call in a table: its words to the left of the Leads heading, and each line that's under that.
+data Row { words: List<Text>, leads: List<Text> }
+
+// Reads the table of calls that a page begins with, if it has one.
+fn call_rows(page: Str) -> List<Row> {
+  lines = page.lines()
+  column = lines[0].find_bytes("Leads") else return []
+  var rows = List<Row>()
+  for line in lines[1..lines.find("") else lines.size] {
+    left = line.first_bytes(column)
+    if not left.is_blank() {
+      rows.push(Row { words: left.words().map(word => Text(word)), leads: [] })
+    }
+
+    rows[rows.size - 1].leads.push(line[left.size..])
+  }
+
+  rows
+}
+
 // The leads are what's known to fit, or else a lot, the year of a crushing or what's left to try.
-fn check_leads(game: Game, call: Call, words: [Str]) {
-  (fitting, untried) = (places_with(game, call, :fits), places_with(game, call, :unknown))
+fn check_leads(game: Game, call: Call, lines: [Text]) {
+  (fitting, untried) = (sources(game, call, :fits), sources(game, call, :unknown))
   lots = List.filled_by(game.lots.size, at => at + 1).filter(number => {
     lot = game.lots[number - 1]
     lot.is_open and has_part(game, call, lot.wreck, :on_hull, :fits)
@@ -213,41 +249,87 @@ fn check_leads(game: Game, call: Call, words: [Str]) {
   })
 
   if not fitting.is_empty() {
-    expect words[0] == "FITS"
-    if words.has("for") { expect fitting.has(words[1]) } else { check_places(words[1..], fitting) }
+    check_fitting(call, fitting, lines)
   } else if not lots.is_empty() {
-    expect words.join(" ") == "on lot {lots.first_items(3).map(number => "{number}").join(", ")}"
+    expect lines == ["on lot {lots.first_items(3).map(number => "{number}").join(", ")}"]
   } else if crushings.last() is some(crushing) {
-    expect words.join(" ") == "crushed in {short_year(year_of(crushing.week))}"
+    expect lines == ["crushed in {short_year(year_of(crushing.week))}"]
   } else if not untried.is_empty() {
-    expect words[0] == "try"
-    check_places(words[1..], untried)
+    expect lines.size == 1
+    check_places(lines[0], "try", untried)
   } else {
-    expect words.is_empty()
+    expect lines == [""]
   }
 }
 
+// The row has the best part at hand, or else the best that's buried. If a buried one fetches more,
+// a second line names the first that fetches most.
+fn check_fitting(call: Call, fitting: [Source], lines: [Text]) {
+  by_offer = fitting.sorted_by(source => -source.offer)
+  (best, on_row) =
+    (by_offer[0], by_offer.first_where(source => not source.is_buried) else by_offer[0])
+  if on_row.offer < rate_for(call) {
+    expect lines[0] == "FITS {on_row.place} for {dollars(on_row.offer)}"
+  } else {
+    check_places(lines[0], "FITS", fitting)
+  }
+
+  second: List<Text> = ["or {best.place} for {dollars(best.offer)}"]
+  expect lines[1..] == if best.offer > on_row.offer { second } else { [] }
+}
+
 // Up to three places are shown, and a plus says that there are more.
-fn check_places(shown: [Str], places: [Text]) {
+fn check_places(line: Str, label: Str, found: [Source]) {
+  (words, places) = (line.words().list(), found.map(source => source.place))
+  shown = words[1..]
+  expect words[0] == label
   expect shown.size == min(places.size, 3) and shown.all(word => places.has(word.trim_suffix("+")))
   expect shown.any(word => word.ends_with("+")) == (places.size > 3)
+}
+
+// Returns the calls on the week's page and on ring's list, each with its row.
+fn listed_calls(game: Game) -> List<(Call, Row)> {
+  calls = game.town.calls() + game.town.callbacks(game.week)
+  rows = call_rows(overview(game)) + call_rows(callbacks(game))
+  expect rows.map(row => row.words[0]) == calls.map(call => "{call.request.number}")
+  List.filled_by(calls.size, at => (calls[at], rows[at]))
 }
 
 test "the page shows every call, from its own car and with true leads" (seed: u32) {
   set_time_limit(120s)
   for game in snapshots(seed) + rebuilds(seed) {
-    rows = rows_under(overview(game), "CALL")
+    rows = call_rows(overview(game))
     expect rows.size == game.town.cars.count(car => car.request is not none)
     for car in game.town.cars {
       request = car.request else continue
-      row = rows.first_where(row => row[0] == "{request.number}") else panic("the call is listed")
-      expect car.owner.ends_with(" {row[1]}") and row[5] == request.kind.name
-      expect row[2..5].join(" ") == car_name(game, car.model, car.year)
+      row = rows.first_where(row => row.words[0] == "{request.number}")
+        else panic("the call is listed")
+      words = row.words
+      expect car.owner.ends_with(" {words[1]}") and words[5] == request.kind.name
+      expect words[2..5].join(" ") == car_name(game, car.model, car.year)
 
       weeks = request.last_week - game.week
-      waits: List<Text> = if weeks == 0 { ["no"] } else { ["{weeks}", "wk"] }
-      expect row[7..7 + waits.size].join(" ") == waits.join(" ")
-      check_leads(game, Call { car, request }, row[7 + waits.size..])
+      expect words[7..].join(" ") == if weeks == 0 { "no" } else { "{weeks} wk" }
+      check_leads(game, Call { car, request }, row.leads)
+    }
+  }
+}
+
+test "in a crowded yard, both tables of calls have true leads" (seed: u32) {
+  set_time_limit(120s)
+  for game in crowded_yards(seed) {
+    for (call, row) in listed_calls(game) { check_leads(game, call, row.leads) }
+  }
+}
+
+test "of the parts that are known to fit, the leads name one that fetches most" (seed: u32) {
+  set_time_limit(120s)
+  for game in crowded_yards(seed) {
+    for (call, row) in listed_calls(game) {
+      fitting = sources(game, call, :fits)
+      most = fitting.map(source => source.offer).max() else continue
+      named = row.leads.join(" ").replace("+", "")
+      expect fitting.any(source => source.offer == most and named.words().has(source.place))
     }
   }
 }
@@ -262,15 +344,15 @@ fn rate_for(call: Call, without: Kind? = none) -> Int {
 test "a call's offer is for a whole part, and is marked down to what a sale would pay" (seed: u32) {
   set_time_limit(120s)
   for game in snapshots(seed) + rebuilds(seed) {
-    rows = rows_under(overview(game), "CALL")
+    rows = call_rows(overview(game))
     for at, call in game.town.calls() {
-      row = rows[at]
-      expect row[6] == dollars(rate_for(call))
+      (offer, markdown) = (rows[at].words[6], rows[at].leads[0].cut_text(" for ").1)
+      expect offer == dollars(rate_for(call))
 
       var after = copy game
       _ = session.reply(edit after, "sell {call.request.number}")
       sale = after.yard.sales.get(game.yard.sales.size) else continue
-      expect dollars(sale.price) == if row.has("for") { row[row.size - 1] } else { row[6] }
+      expect dollars(sale.price) == (markdown else offer)
     }
   }
 }
