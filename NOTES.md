@@ -20,6 +20,7 @@ None.
 13. Every part in a rebuilt assembly fits the car that it's sold for.
 14. A call is rung back once at most, and is never paid for twice.
 15. Ringing back never raises a caller's offer.
+16. If a part in my yard is known to fit a call, the leads name one that fetches most, buried or not.
 
 ## Other rules
 - A turn is one week of each season. The lease is 15 years, and the score is the cash that's left.
@@ -61,6 +62,11 @@ None.
   that has a part in it.
 - `sell` with no place takes the uncovered part that fetches most, and prefers the shelf in a tie. If
   there's no time to pull that part, it's refused, and doesn't settle for a cheaper one.
+- If a buried part is known to fit, and fetches more than the one on a call's row, a second line names it,
+  as in `or (A1) for $780`. Of several, it's the one that fetches most, then the earlier stack's, and then
+  the higher hull's.
+- A second line starts under the Leads heading, and has nothing else on it. The list that `ring` prints
+  has the same leads as the week's page.
 - `bid` with no stack takes the lowest that holds nothing a caller is waiting for, if there is one, or
   else the lowest with room. Any part on a hull that's known to fit an open call counts, even a spare.
 - A car of 11 or older whose call goes unanswered may be scrapped, and come to auction without that part.

@@ -105,6 +105,14 @@ pub fn leads(game: Game, call: Call, verdict: Verdict) -> List<Holding> {
   found
 }
 
+// Returns the buried part that's known to fit and fetches most, if that's more than the first lead.
+pub fn better_buried(game: Game, call: Call) -> Holding? {
+  fitting = leads(game, call, :fits)
+  first = try fitting.first()
+  best = try fitting.max_by(lead => offer_for(game, call, lead))
+  if offer_for(game, call, best) > offer_for(game, call, first) { best } else { none }
+}
+
 // Returns what the caller would pay for the part that's here, with the components that are on it.
 pub fn offer_for(game: Game, call: Call, holding: Holding) -> Int {
   claim result == worth_to(call, game.yard, holding.wreck, holding.spot)

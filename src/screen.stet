@@ -40,6 +40,7 @@ fn call_table(game: Game, calls: [Call]) -> Text {
   var rows: List<List<Text>> = [["CALL", "From", "Car", "Wants", "Offer", "Waits", "Leads"]]
   for call in calls {
     request = call.request
+    (lead, second_lead) = best_leads(game, call)
     rows.push([
       "{request.number}",
       call.car.owner.cut(' ').1 else panic("an owner has two names"),
@@ -47,8 +48,10 @@ fn call_table(game: Game, calls: [Call]) -> Text {
       request.kind.name,
       dollars(full_offer(call)),
       if request.last_week == game.week { "no" } else { "{request.last_week - game.week} wk" },
-      best_leads(game, call),
+      lead,
     ])
+
+    if second_lead is some(line) { rows.push(["", "", "", "", "", "", line]) }
   }
 
   columns(rows, "rlllr")
@@ -58,19 +61,30 @@ pub fn full_offer(call: Call) -> Int {
   price_for(call, [call.request.kind] + call.request.kind.components())
 }
 
-fn best_leads(game: Game, call: Call) -> Text {
+// Returns the leads for a call's row, and any for a second line.
+fn best_leads(game: Game, call: Call) -> (Text, Text?) {
   fitting = leads.leads(game, call, :fits)
   if fitting.first() is some(best) {
-    offer = leads.offer_for(game, call, best)
-    if offer < full_offer(call) { return "FITS {places([best])} for {dollars(offer)}" }
-    return "FITS {places(fitting)}"
+    if leads.offer_for(game, call, best) == full_offer(call) {
+      return ("FITS {places(fitting)}", none)
+    }
+
+    better = leads.better_buried(game, call).map(buried => "or {priced(game, call, buried)}")
+    return ("FITS {priced(game, call, best)}", better)
   }
 
   lots = leads.fitting_lots(game, call).map(number => "{number}")
-  if not lots.is_empty() { return "on lot {lots.first_items(3).join(", ")}" }
-  if last_crushed(game, call) is some(week) { return "crushed in {short_year(year_of(week))}" }
+  if not lots.is_empty() { return ("on lot {lots.first_items(3).join(", ")}", none) }
+  if last_crushed(game, call) is some(week) {
+    return ("crushed in {short_year(year_of(week))}", none)
+  }
+
   untried = leads.leads(game, call, :unknown)
-  if untried.is_empty() { "" } else { "try {places(untried)}" }
+  (if untried.is_empty() { "" } else { "try {places(untried)}" }, none)
+}
+
+fn priced(game: Game, call: Call, lead: Holding) -> Text {
+  "{places([lead])} for {dollars(leads.offer_for(game, call, lead))}"
 }
 
 // Lists a few places, with the buried ones in parentheses.

@@ -364,7 +364,7 @@ test "any assembly that's been robbed is marked down" {
   call = Call { car, request: town.Request { number: 2, kind, percent: 100, last_week: 1 } }
   robbed = kind.components()[0]
   _ = game.pull(robbed, :top(:a))
-  expect best_leads(game, call) == "FITS A for {dollars(rate_for(call, without: robbed))}"
+  expect best_leads(game, call) == ("FITS A for {dollars(rate_for(call, without: robbed))}", none)
 }
 
 test "the page says so when nobody is calling" {
@@ -384,6 +384,12 @@ test "a call's offer isn't marked down while a whole assembly is uncovered" {
   expect line_with(overview(game), "Okoro").ends_with("$317 2 wk FITS B A")
   _ = game.restack(:a, :b)
   expect line_with(overview(game), "Okoro").ends_with("$317 2 wk FITS B for $231")
+}
+
+test "of buried parts that fetch the same, the earlier stack's is named, and then the higher hull's" {
+  var game = with_zondas_on([:c, :b, :b])
+  for stack in [Stack.a, :a, :b, :c] { plant(edit game, game.call(2).car.model, stack, [:mirror]) }
+  expect best_leads(game, game.call(2)) == ("FITS A for $231", "or (B2) for $317")
 }
 
 test "a wreck's market counts its own model's cars, and the others known to share a part" (
