@@ -19,6 +19,8 @@ const ring_paid_once: [u8] = embed "golden/ring_paid_once.txt"
 const bid_commas: [u8] = embed "golden/bid_commas.txt"
 const leads_buried_whole: [u8] = embed "golden/leads_buried_whole.txt"
 const leads_buried_best: [u8] = embed "golden/leads_buried_best.txt"
+const sell_loose_first: [u8] = embed "golden/sell_loose_first.txt"
+const sell_shelf_before_hull: [u8] = embed "golden/sell_shelf_before_hull.txt"
 
 test "a seed has to be a number in range" with scenarios {
   scenarios.run(main, autostart: false, () => {
@@ -190,4 +192,14 @@ test "a whole nose under a robbed one gets a second line, on ring's list too" wi
 test "the buried nose that fetches most is named until it's dug out" with scenarios {
   lines = "bid 3 329 A, bid 2 240 A, bid 1 241 A, look, move A B, look, move A C, look, sell 2"
   scenarios.run(main, autostart: false, () => check_game(516, lines, leads_buried_best))
+}
+
+test "sell takes a loose headlamp, and leaves the one on a shelved nose" with scenarios {
+  lines = "bid 2 263 A, bid 6 332 B, pull nose A, pull headlamp B, look, sell 6, look"
+  scenarios.run(main, autostart: false, () => check_game(1, lines, sell_loose_first))
+}
+
+test "with no loose headlamp, sell takes a shelved nose's before a hull's" with scenarios {
+  lines = "bid 2 263 A, bid 6 332 B, pull nose A, look, sell 6, look"
+  scenarios.run(main, autostart: false, () => check_game(1, lines, sell_shelf_before_hull))
 }
