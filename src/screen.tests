@@ -189,14 +189,18 @@ fn offer_from(call: Call, kinds: [Kind]) -> Int {
   sold.sum(kind => kind.price) * call.request.percent / 100
 }
 
-// Returns every place that has the caller's part: the shelf, and then each stack from the top down.
+// Returns every place that has the caller's part, with the buried ones last, and otherwise the best
+// offer first. In a tie, it's loose parts, shelved assemblies and then each stack from the top
+// down.
 fn sources(game: Game, call: Call, verdict: Verdict) -> List<Source> {
   wrecks = game.yard.wrecks
-  var found = List<Source>()
+  var loose = List<Source>(), on_assemblies = List<Source>(), on_hulls = List<Source>()
   for slot in 1..=10 {
     if not wrecks.any(wreck => has_part(game, call, wreck, :shelved(slot), verdict)) { continue }
     kinds = wrecks.flat_map(wreck => wreck.parts_at(:shelved(slot)))
-    found.push(Source { place: "S{slot}", offer: offer_from(call, kinds) })
+    source = Source { place: "S{slot}", offer: offer_from(call, kinds) }
+    is_carried = kinds.any(kind => call.request.kind.assembly == kind)
+    if is_carried { on_assemblies.push(source) } else { loose.push(source) }
   }
 
   for stack in Stack.all {
@@ -206,11 +210,11 @@ fn sources(game: Game, call: Call, verdict: Verdict) -> List<Source> {
       is_buried = at + 1 < ids.size
       place: Text = if is_buried { "({stack.letter}{at + 1})" } else { stack.letter }
       offer = offer_from(call, wrecks[id].parts_at(:on_hull))
-      found.push(Source { place, offer, is_buried })
+      on_hulls.push(Source { place, offer, is_buried })
     }
   }
 
-  found
+  (loose + on_assemblies + on_hulls).sorted_by(source => (source.is_buried, -source.offer))
 }
 
 // One call in a table: its words to the left of the Leads heading, and each line that's under that.
@@ -255,8 +259,7 @@ fn check_leads(game: Game, call: Call, lines: [Text]) {
   } else if crushings.last() is some(crushing) {
     expect lines == ["crushed in {short_year(year_of(crushing.week))}"]
   } else if not untried.is_empty() {
-    expect lines.size == 1
-    check_places(lines[0], "try", untried)
+    expect lines == [listing("try", untried)]
   } else {
     expect lines == [""]
   }
@@ -265,13 +268,11 @@ fn check_leads(game: Game, call: Call, lines: [Text]) {
 // The row has the best part at hand, or else the best that's buried. If a buried one fetches more,
 // a second line names the first that fetches most.
 fn check_fitting(call: Call, fitting: [Source], lines: [Text]) {
-  by_offer = fitting.sorted_by(source => -source.offer)
-  (best, on_row) =
-    (by_offer[0], by_offer.first_where(source => not source.is_buried) else by_offer[0])
+  (on_row, best) = (fitting[0], fitting.sorted_by(source => -source.offer)[0])
   if on_row.offer < rate_for(call) {
     expect lines[0] == "FITS {on_row.place} for {dollars(on_row.offer)}"
   } else {
-    check_places(lines[0], "FITS", fitting)
+    expect lines[0] == listing("FITS", fitting)
   }
 
   second: List<Text> = ["or {best.place} for {dollars(best.offer)}"]
@@ -279,12 +280,9 @@ fn check_fitting(call: Call, fitting: [Source], lines: [Text]) {
 }
 
 // Up to three places are shown, and a plus says that there are more.
-fn check_places(line: Str, label: Str, found: [Source]) {
-  (words, places) = (line.words().list(), found.map(source => source.place))
-  shown = words[1..]
-  expect words[0] == label
-  expect shown.size == min(places.size, 3) and shown.all(word => places.has(word.trim_suffix("+")))
-  expect shown.any(word => word.ends_with("+")) == (places.size > 3)
+fn listing(label: Str, found: [Source]) -> Text {
+  shown = found.first_items(3).map(source => source.place)
+  "{label} {shown.join(" ")}{if found.size > 3 { "+" } else { "" }}"
 }
 
 // Returns the calls on the week's page and on ring's list, each with its row.
@@ -319,6 +317,19 @@ test "in a crowded yard, both tables of calls have true leads" (seed: u32) {
   set_time_limit(120s)
   for game in crowded_yards(seed) {
     for (call, row) in listed_calls(game) { check_leads(game, call, row.leads) }
+  }
+}
+
+test "in a crowded yard, sell with no place takes the first lead that's at hand" (seed: u32) {
+  set_time_limit(120s)
+  for game in crowded_yards(seed) {
+    for call in game.town.calls() {
+      first = sources(game, call, :fits).first_where(source => not source.is_buried) else continue
+      var unnamed = copy game, named = copy game
+      answer = session.reply(edit unnamed, "sell {call.request.number}")
+      expect answer == session.reply(edit named, "sell {call.request.number} {first.place}")
+      expect unnamed.yard.wrecks == named.yard.wrecks
+    }
   }
 }
 

@@ -164,6 +164,11 @@ proof fn offers_as_listed(game: Game, call: Call) {
   }
 }
 
+// Returns true if selling from this place would take the caller's part off a shelved assembly.
+spec fn would_rob(game: Game, call: Call, place: Place) -> Bool {
+  place is :shelf(slot) and game.yard.has_assembly(call.request.kind, :shelved(slot))
+}
+
 fn best_place(game: Game, number: Int) -> Place {
   // If any uncovered part is known to fit, it picks one. No other fetches more, and the shelf wins
   // a tie.
@@ -173,6 +178,15 @@ fn best_place(game: Game, number: Int) -> Place {
         and can_sell(game, call, result)
         and (offer_at(game, call, result), result is :shelf(_))
           >= (offer_at(game, call, other), other is :shelf(_))
+    }
+  }
+
+  // It never robs a shelved assembly while a loose part is known to fit.
+  claim every slot: Slot {
+    if game.town.call(number) is some(call)
+        and can_sell(game, call, :shelf(slot))
+        and not would_rob(game, call, :shelf(slot)) {
+      succeeds and not would_rob(game, call, result)
     }
   }
 
