@@ -21,6 +21,7 @@ None.
 14. A call is rung back once at most, and is never paid for twice.
 15. Ringing back never raises a caller's offer.
 16. If a part in my yard is known to fit a call, the leads name one that fetches most, buried or not.
+17. `sell` with no place never robs a shelved assembly while a loose part is known to fit.
 
 ## Other rules
 - A turn is one week of each season. The lease is 15 years, and the score is the cash that's left.
@@ -60,8 +61,10 @@ None.
   the piece is weighed whole, and the sum is shared in the same way by weight.
 - The Earned, Parts, Scrap and Profit columns use those shares, and "Now at" lists a slot for every wreck
   that has a part in it.
-- `sell` with no place takes the uncovered part that fetches most, and prefers the shelf in a tie. If
-  there's no time to pull that part, it's refused, and doesn't settle for a cheaper one.
+- `sell` with no place takes the uncovered part that fetches most. Among equal offers, a loose part comes
+  first, then one on a shelved assembly, and then a hull's, each from S1 or from A. If there's no time to
+  pull that part, it's refused, and doesn't settle for a cheaper one.
+- The FITS and try leads list places in that order too, with the buried ones last.
 - If a buried part is known to fit, and fetches more than the one on a call's row, a second line names it,
   as in `or (A1) for $780`. Of several, it's the one that fetches most, then the earlier stack's, and then
   the higher hull's.

@@ -399,7 +399,7 @@ pub fn Game.bolt(edit self, kind: Kind, place: Place, slot: Slot) -> Part {
     :unknown => fail Refusal.untried_spare(kind, place, slot)
   }
 
-  hours = bolt_hours + if @yard.is_loose(piece) { 0 } else { kind.hours }
+  hours = bolt_hours + if @yard.is_loose(kind, piece.wreck, piece.spot) { 0 } else { kind.hours }
   @check_hours(hours)
   part = @yard.bolt(kind, place, slot)
   proof fitting_a_spare(@catalog, was.yard, @yard, part, slot)

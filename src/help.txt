@@ -29,6 +29,7 @@ parentheses, like (A1), is buried: move what's on top before you touch it.
 
 A call's leads are what's known to FIT, or else a lot that has the part, or the
 year that you crushed one, or what's left to try. It waits 0 to 2 more weeks.
+Of equal offers, leads and sell take a loose part first, and a hull's last.
 If a buried part fits and fetches more, a second line says so: or (A1) for $780
 
 "Eas G Nrh Dm" is a whole car, and a dot is a part that's ruined or gone:

@@ -73,12 +73,14 @@ pub spec fn answers(game: Game, call: Call, verdict: Verdict, id: WreckId, spot:
 }
 
 // The lead with the lowest rank is the best.
-spec fn Holding.rank(self, game: Game, call: Call) -> (Bool, Int, Bool) {
-  (@is_buried, -worth_to(call, game.yard, @wreck, @spot), @spot is :on_hull)
+spec fn Holding.rank(self, game: Game, call: Call) -> (Bool, Int, Bool, Bool) {
+  is_loose = @spot is :shelved(_) and not game.yard.has_assembly(call.request.kind, @spot)
+  (@is_buried, -worth_to(call, game.yard, @wreck, @spot), not is_loose, @spot is :on_hull)
 }
 
 // Returns where there's a part of the kind that a caller wants, with this verdict. The best offer
-// comes first, except that buried hulls come last, and the shelf wins a tie.
+// comes first, except that buried hulls come last. A tie goes to a loose part, and then to one on a
+// shelved assembly.
 pub fn leads(game: Game, call: Call, verdict: Verdict) -> List<Holding> {
   claim every lead in result {
     lead.is_in(game.yard) and answers(game, call, verdict, lead.wreck, lead.spot)
@@ -98,9 +100,10 @@ pub fn leads(game: Game, call: Call, verdict: Verdict) -> List<Holding> {
       and game.notebook.verdict(kind, game.yard.wrecks[donor].model, call.car.model) == verdict
   })
 
-  found.sort_by(
-    holding => (holding.is_buried, -offer_for(game, call, holding), holding.spot is :on_hull)
-  )
+  found.sort_by(holding => {
+    is_loose = game.yard.is_loose(kind, holding.wreck, holding.spot)
+    (holding.is_buried, -offer_for(game, call, holding), not is_loose, holding.spot is :on_hull)
+  })
 
   found
 }

@@ -164,6 +164,18 @@ proof fn offers_as_listed(game: Game, call: Call) {
   }
 }
 
+// A component carries nothing, so it fetches the same wherever it is.
+proof fn components_tie(game: Game, call: Call) {
+  spec kind = call.request.kind
+  claim every id: WreckId, spot: yard.Spot {
+    if kind.assembly is not none and game.yard.has_at(kind, id, spot) {
+      rules.worth_to(call, game.yard, id, spot) == kind.price * call.request.percent / 100
+    }
+  } by {
+    cases kind
+  }
+}
+
 // Returns true if selling from this place would take the caller's part off a shelved assembly.
 spec fn would_rob(game: Game, call: Call, place: Place) -> Bool {
   place is :shelf(slot) and game.yard.has_assembly(call.request.kind, :shelved(slot))
@@ -190,9 +202,28 @@ fn best_place(game: Game, number: Int) -> Place {
     }
   }
 
-  proof if game.town.call(number) is some(call) { offers_as_listed(game, call) }
-  leads.leads(game, game.call(number), :fits).first()?.place
-    else fail Refusal.nothing_fits(call: number)
+  call = game.call(number)
+  proof offers_as_listed(game, call)
+  proof components_tie(game, call)
+  fitting = leads.leads(game, call, :fits)
+  first = fitting.first() else fail Refusal.nothing_fits(call: number)
+  spec kind = call.request.kind
+  prove every lead in fitting { game.yard.has_at(kind, lead.wreck, lead.spot) }
+  prove every lead in fitting {
+    if lead.spot is :shelved(_)
+        and not lead.is_buried
+        and game.yard.has_assembly(kind, first.spot) {
+      game.yard.has_assembly(kind, lead.spot)
+    }
+  }
+
+  prove every slot: Slot {
+    if can_sell(game, call, :shelf(slot)) {
+      any lead in fitting { lead.spot == :shelved(slot) and not lead.is_buried }
+    }
+  }
+
+  first.place
 }
 
 // Returns true if the place has a part that's known to fit the assembly, and isn't on another.
@@ -238,7 +269,7 @@ fn spare_place(game: Game, kind: Kind, slot: Slot) -> Place {
 
 fn has_spare(game: Game, kind: Kind, place: Place, host: ModelId) -> Bool {
   piece = game.yard.reach(kind, place) catch _ { return false }
-  (piece.spot is :on_hull or game.yard.is_loose(piece))
+  (piece.spot is :on_hull or game.yard.is_loose(kind, piece.wreck, piece.spot))
     and game.notebook.verdict(kind, game.yard.wrecks[piece.wreck].model, host) is :fits
 }
 

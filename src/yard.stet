@@ -430,13 +430,11 @@ pub fn Yard.reach(self, kind: Kind, place: Place) -> Piece {
   Piece { wreck, kind, spot, parts }
 }
 
-// Returns true if it has a slot of its own, and isn't on a hull or an assembly.
-pub fn Yard.is_loose(self, piece: Piece) -> Bool {
-  claim result == (piece.spot is :shelved(_) and not @has_assembly(piece.kind, piece.spot))
+// Returns true if the part of this kind has a slot of its own, and isn't on a hull or an assembly.
+pub fn Yard.is_loose(self, kind: Kind, id: WreckId, spot: Spot) -> Bool {
+  claim result == (spot is :shelved(_) and not @has_assembly(kind, spot))
 
-  piece.spot is :shelved(_)
-    and not (piece.kind.assembly is some(outer)
-      and @donor(outer, piece.wreck, piece.spot) is not none)
+  spot is :shelved(_) and not (kind.assembly is some(outer) and @donor(outer, id, spot) is not none)
 }
 
 // Returns the engine, nose or door in a slot, which has to be one that carries this kind of part.
@@ -518,7 +516,7 @@ pub fn Yard.pull(edit self, kind: Kind, place: Place) -> Slot {
   }
 
   piece = @reach(kind, place)
-  if @is_loose(piece) { fail Refusal.already_shelved(kind) }
+  if @is_loose(kind, piece.wreck, piece.spot) { fail Refusal.already_shelved(kind) }
 
   slot = @free_slot() else fail Refusal.shelf_full
   spec was = @wrecks
