@@ -21,6 +21,7 @@ const leads_buried_whole: [u8] = embed "golden/leads_buried_whole.txt"
 const leads_buried_best: [u8] = embed "golden/leads_buried_best.txt"
 const sell_loose_first: [u8] = embed "golden/sell_loose_first.txt"
 const sell_shelf_before_hull: [u8] = embed "golden/sell_shelf_before_hull.txt"
+const leads_crushed_try: [u8] = embed "golden/leads_crushed_try.txt"
 
 test "a seed has to be a number in range" with scenarios {
   scenarios.run(main, autostart: false, () => {
@@ -202,4 +203,9 @@ test "sell takes a loose headlamp, and leaves the one on a shelved nose" with sc
 test "with no loose headlamp, sell takes a shelved nose's before a hull's" with scenarios {
   lines = "bid 2 263 A, bid 6 332 B, pull nose A, look, sell 6, look"
   scenarios.run(main, autostart: false, () => check_game(1, lines, sell_shelf_before_hull))
+}
+
+test "a call whose part was crushed still shows what's left to try" with scenarios {
+  lines = "bid 2 238 A, bid 5 462 B, crush B, look, try 3 A, look, sell 3"
+  scenarios.run(main, autostart: false, () => check_game(8, lines, leads_crushed_try))
 }
