@@ -237,7 +237,7 @@ fn call_rows(page: Str) -> List<Row> {
   rows
 }
 
-// The leads are what's known to fit, or else a lot, the year of a crushing or what's left to try.
+// The leads are what's known to fit, or else a lot, or else any crushing and what's left to try.
 fn check_leads(game: Game, call: Call, lines: [Text]) {
   (fitting, untried) = (sources(game, call, :fits), sources(game, call, :unknown))
   lots = List.filled_by(game.lots.size, at => at + 1).filter(number => {
@@ -257,7 +257,9 @@ fn check_leads(game: Game, call: Call, lines: [Text]) {
   } else if not lots.is_empty() {
     expect lines == ["on lot {lots.first_items(3).map(number => "{number}").join(", ")}"]
   } else if crushings.last() is some(crushing) {
-    expect lines == ["crushed in {short_year(year_of(crushing.week))}"]
+    expect lines[0] == "crushed in {short_year(year_of(crushing.week))}"
+    second: List<Text> = [listing("try", untried)]
+    expect lines[1..] == if untried.is_empty() { [] } else { second }
   } else if not untried.is_empty() {
     expect lines == [listing("try", untried)]
   } else {
@@ -341,6 +343,18 @@ test "of the parts that are known to fit, the leads name one that fetches most" 
       most = fitting.map(source => source.offer).max() else continue
       named = row.leads.join(" ").replace("+", "")
       expect fitting.any(source => source.offer == most and named.words().has(source.place))
+    }
+  }
+}
+
+test "a call that a trial might still answer always has a lead that can be followed" (seed: u32) {
+  set_time_limit(120s)
+  for game in crowded_yards(seed) {
+    for (call, row) in listed_calls(game) {
+      if sources(game, call, :unknown).is_empty() { continue }
+      expect row.leads.any(
+        line => ["FITS ", "on lot ", "try "].any(start => line.starts_with(start))
+      )
     }
   }
 }
