@@ -68,6 +68,7 @@ None.
 - If a buried part is known to fit, and fetches more than the one on a call's row, a second line names it,
   as in `or (A1) for $780`. Of several, it's the one that fetches most, then the earlier stack's, and then
   the higher hull's.
+- Under `crushed in '85`, a second line gives what's left to try, if anything. `on lot 5` gets none.
 - A second line starts under the Leads heading, and has nothing else on it. The list that `ring` prints
   has the same leads as the week's page.
 - `bid` with no stack takes the lowest that holds nothing a caller is waiting for, if there is one, or

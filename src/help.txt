@@ -27,8 +27,8 @@ You work one week of each season, so the town ages a year in four turns.
 A to D are the tops of your stacks, and S1 to S10 are the shelf. A place in
 parentheses, like (A1), is buried: move what's on top before you touch it.
 
-A call's leads are what's known to FIT, or else a lot that has the part, or the
-year that you crushed one, or what's left to try. It waits 0 to 2 more weeks.
+A call waits 0 to 2 more weeks. Its leads are what's known to FIT, or else a lot
+that has the part, or else the year that you crushed one and what's left to try.
 Of equal offers, leads and sell take a loose part first, and a hull's last.
 If a buried part fits and fetches more, a second line says so: or (A1) for $780
 

@@ -75,12 +75,10 @@ fn best_leads(game: Game, call: Call) -> (Text, Text?) {
 
   lots = leads.fitting_lots(game, call).map(number => "{number}")
   if not lots.is_empty() { return ("on lot {lots.first_items(3).join(", ")}", none) }
-  if last_crushed(game, call) is some(week) {
-    return ("crushed in {short_year(year_of(week))}", none)
-  }
-
   untried = leads.leads(game, call, :unknown)
-  (if untried.is_empty() { "" } else { "try {places(untried)}" }, none)
+  to_try: Text? = if untried.is_empty() { none } else { "try {places(untried)}" }
+  week = last_crushed(game, call) else return (to_try else "", none)
+  ("crushed in {short_year(year_of(week))}", to_try)
 }
 
 fn priced(game: Game, call: Call, lead: Holding) -> Text {
