@@ -22,6 +22,7 @@ const leads_buried_best: [u8] = embed "golden/leads_buried_best.txt"
 const sell_loose_first: [u8] = embed "golden/sell_loose_first.txt"
 const sell_shelf_before_hull: [u8] = embed "golden/sell_shelf_before_hull.txt"
 const leads_crushed_try: [u8] = embed "golden/leads_crushed_try.txt"
+const leads_width: [u8] = embed "golden/leads_width.txt"
 
 test "a seed has to be a number in range" with scenarios {
   scenarios.run(main, autostart: false, () => {
@@ -208,4 +209,9 @@ test "with no loose headlamp, sell takes a shelved nose's before a hull's" with 
 test "a call whose part was crushed still shows what's left to try" with scenarios {
   lines = "bid 2 238 A, bid 5 462 B, crush B, look, try 3 A, look, sell 3"
   scenarios.run(main, autostart: false, () => check_game(8, lines, leads_crushed_try))
+}
+
+test "a row with four buried leads shows two, and fits in 80 columns" with scenarios {
+  lines = "bid 1 227 A, bid 3 169 A, bid 2 210 A, bid 5 326 B, bid 6 218 B, bid 4 183 B, look"
+  scenarios.run(main, autostart: false, () => check_game(8818, lines, leads_width))
 }
