@@ -25,12 +25,22 @@ fn crowd(edit game: Game, call: Call, edit rng: Rng) {
   _ = session.reply(edit game, line)
 }
 
+// Tops each stack with a wreck that lacks the caller's part.
+fn bury(edit game: Game, call: Call) {
+  restore_hours(edit game)
+  for stack in Stack.all {
+    if not game.yard.has_room(stack) { _ = game.crush(:top(stack)) }
+    plant(edit game, call.car.model, stack, ruined: [call.request.kind])
+  }
+}
+
 // Returns a game as it stood each time that it had been crowded for an open or a lapsed call.
 pub fn crowded_yards(seed: u32) -> List<Game> {
   var game = with_gift(seed, 9000), rng = random.new(seed), games = List<Game>()
   for _ in 0..6 {
     for call in rng.sample(game.town.calls() + game.town.callbacks(game.week), 3) {
       for _ in 0..12 { crowd(edit game, call, edit rng) }
+      if rng.below(3) == 0 { bury(edit game, call) }
       games.push(game)
     }
 

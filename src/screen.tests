@@ -281,10 +281,11 @@ fn check_fitting(call: Call, fitting: [Source], lines: [Text]) {
   expect lines[1..] == if best.offer > on_row.offer { second } else { [] }
 }
 
-// Up to three places are shown, and a plus says that there are more.
+// Up to three places are shown, or two if three would pass 19 columns. A plus says there are more.
 fn listing(label: Str, found: [Source]) -> Text {
-  shown = found.first_items(3).map(source => source.place)
-  "{label} {shown.join(" ")}{if found.size > 3 { "+" } else { "" }}"
+  names = found.map(source => source.place)
+  three = "{label} {names.first_items(3).join(" ")}{if names.size > 3 { "+" } else { "" }}"
+  if three.size <= 19 { three } else { "{label} {names[0]} {names[1]}+" }
 }
 
 // Returns the calls on the week's page and on ring's list, each with its row.
@@ -357,6 +358,47 @@ test "a call that a trial might still answer always has a lead that can be follo
       )
     }
   }
+}
+
+test "no line of leads is over 19 columns, however narrow the table" (seed: u32) {
+  set_time_limit(120s)
+  for game in crowded_yards(seed) {
+    for (_, row) in listed_calls(game) {
+      for line in row.leads { expect line.size <= 19 }
+    }
+  }
+}
+
+test "the longest names and the best offer leave 19 of the 80 columns for leads" (seed: u32) {
+  game = Game(seed)
+  var calls = List<Call>()
+  for at, car in game.town.cars {
+    request = town.Request { number: 9999, kind: Kind.all[at % 9], percent: 180, last_week: 3 }
+    calls.push(Call { car: town.Car { ..car, model: at % game.catalog.models.size }, request })
+  }
+
+  expect call_table(game, calls).find_bytes("Leads") is some(column) and column + 19 <= 80
+}
+
+test "the best offer for a buried engine fits in 19 columns, whole or robbed" {
+  var game = Game(7)
+  car = game.call(2).car
+  request = town.Request { number: 2, kind: :engine, percent: 180, last_week: 1 }
+  for ruined in [Kind.starter, :engine] { plant(edit game, car.model, :a, [ruined]) }
+  expect best_leads(game, Call { car, request }) == ("FITS (A1) for $990", none)
+  plant(edit game, car.model, :b)
+  plant(edit game, car.model, :b, [:starter])
+  expect best_leads(game, Call { car, request }) == ("FITS B for $990", "or (B1) for $1,188")
+}
+
+test "the crowded yards do have second lines, and lists of places that are cut short" {
+  games = List.filled_by(10, seed => u32(seed)).flat_map(seed => crowded_yards(seed))
+  rows = games.flat_map(game => listed_calls(game)).map(((_, row)) => row)
+  for start in ["or (", "try "] {
+    expect rows.any(row => row.leads.get(1) is some(line) and line.starts_with(start))
+  }
+
+  expect rows.any(row => row.leads[0].ends_with("+") and row.leads[0].words().count() == 3)
 }
 
 // Returns what a caller pays for their part, with all of its components or all but one.
