@@ -22,6 +22,7 @@ None.
 15. Ringing back never raises a caller's offer.
 16. If a part in my yard is known to fit a call, the leads name one that fetches most, buried or not.
 17. `sell` with no place never robs a shelved assembly while a loose part is known to fit.
+18. No line of a table of calls is over 80 columns.
 
 ## Other rules
 - A turn is one week of each season. The lease is 15 years, and the score is the cash that's left.
@@ -69,6 +70,8 @@ None.
   as in `or (A1) for $780`. Of several, it's the one that fetches most, then the earlier stack's, and then
   the higher hull's.
 - Under `crushed in '85`, a second line gives what's left to try, if anything. `on lot 5` gets none.
+- No line of leads is over 19 columns, however narrow the table. It lists up to three places, or two where
+  three would pass that, and a plus if there are more.
 - A second line starts under the Leads heading, and has nothing else on it. The list that `ring` prints
   has the same leads as the week's page.
 - `bid` with no stack takes the lowest that holds nothing a caller is waiting for, if there is one, or

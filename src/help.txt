@@ -29,7 +29,8 @@ parentheses, like (A1), is buried: move what's on top before you touch it.
 
 A call waits 0 to 2 more weeks. Its leads are what's known to FIT, or else a lot
 that has the part, or else the year that you crushed one and what's left to try.
-Of equal offers, leads and sell take a loose part first, and a hull's last.
+A + means that there are more places. Of equal offers, leads and sell take a
+loose part first, then one on a shelved assembly, and then a hull's.
 If a buried part fits and fetches more, a second line says so: or (A1) for $780
 
 "Eas G Nrh Dm" is a whole car, and a dot is a part that's ruined or gone:

@@ -8,6 +8,9 @@ import ./town { Call }
 import ./wording { banner, car_name, columns, dollars, paragraph, piece_name, short_year }
 import ./yard { Stack, Wreck, kinds_of, shelf_size, stack_height }
 
+// This is what's left of the page when the other columns of a table of calls are at their widest.
+const leads_width = 19
+
 pub fn heading(game: Game) -> Text {
   banner("Week {game.week} of {final_week}: {date_of(game.week)}")
 }
@@ -66,7 +69,7 @@ fn best_leads(game: Game, call: Call) -> (Text, Text?) {
   fitting = leads.leads(game, call, :fits)
   if fitting.first() is some(best) {
     if leads.offer_for(game, call, best) == full_offer(call) {
-      return ("FITS {places(fitting)}", none)
+      return (listing("FITS", fitting), none)
     }
 
     better = leads.better_buried(game, call).map(buried => "or {priced(game, call, buried)}")
@@ -76,20 +79,29 @@ fn best_leads(game: Game, call: Call) -> (Text, Text?) {
   lots = leads.fitting_lots(game, call).map(number => "{number}")
   if not lots.is_empty() { return ("on lot {lots.first_items(3).join(", ")}", none) }
   untried = leads.leads(game, call, :unknown)
-  to_try: Text? = if untried.is_empty() { none } else { "try {places(untried)}" }
+  to_try: Text? = if untried.is_empty() { none } else { listing("try", untried) }
   week = last_crushed(game, call) else return (to_try else "", none)
   ("crushed in {short_year(year_of(week))}", to_try)
 }
 
 fn priced(game: Game, call: Call, lead: Holding) -> Text {
-  "{places([lead])} for {dollars(leads.offer_for(game, call, lead))}"
+  "{place_name(lead)} for {dollars(leads.offer_for(game, call, lead))}"
 }
 
-// Lists a few places, with the buried ones in parentheses.
-fn places(found: [Holding]) -> Text {
-  shown =
-    found.first_items(3).map(one => if one.is_buried { "({one.place})" } else { "{one.place}" })
+// Lists up to three places, or two if three won't fit.
+fn listing(label: Str, found: [Holding]) -> Text {
+  line = "{label} {places(found, 3)}"
+  if line.size <= leads_width { line } else { "{label} {places(found, 2)}" }
+}
+
+// A plus says that there are more.
+fn places(found: [Holding], limit: Size) -> Text {
+  shown = found.first_items(limit).map(lead => place_name(lead))
   shown.join(" ") + if found.size > shown.size { "+" } else { "" }
+}
+
+fn place_name(lead: Holding) -> Text {
+  if lead.is_buried { "({lead.place})" } else { "{lead.place}" }
 }
 
 fn auction(game: Game) -> Text {

@@ -258,10 +258,10 @@ fn check_leads(game: Game, call: Call, lines: [Text]) {
     expect lines == ["on lot {lots.first_items(3).map(number => "{number}").join(", ")}"]
   } else if crushings.last() is some(crushing) {
     expect lines[0] == "crushed in {short_year(year_of(crushing.week))}"
-    second: List<Text> = [listing("try", untried)]
+    second: List<Text> = [expected_places("try", untried)]
     expect lines[1..] == if untried.is_empty() { [] } else { second }
   } else if not untried.is_empty() {
-    expect lines == [listing("try", untried)]
+    expect lines == [expected_places("try", untried)]
   } else {
     expect lines == [""]
   }
@@ -274,7 +274,7 @@ fn check_fitting(call: Call, fitting: [Source], lines: [Text]) {
   if on_row.offer < rate_for(call) {
     expect lines[0] == "FITS {on_row.place} for {dollars(on_row.offer)}"
   } else {
-    expect lines[0] == listing("FITS", fitting)
+    expect lines[0] == expected_places("FITS", fitting)
   }
 
   second: List<Text> = ["or {best.place} for {dollars(best.offer)}"]
@@ -282,7 +282,7 @@ fn check_fitting(call: Call, fitting: [Source], lines: [Text]) {
 }
 
 // Up to three places are shown, or two if three would pass 19 columns. A plus says there are more.
-fn listing(label: Str, found: [Source]) -> Text {
+fn expected_places(label: Str, found: [Source]) -> Text {
   names = found.map(source => source.place)
   three = "{label} {names.first_items(3).join(" ")}{if names.size > 3 { "+" } else { "" }}"
   if three.size <= 19 { three } else { "{label} {names[0]} {names[1]}+" }
