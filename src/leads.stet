@@ -9,10 +9,13 @@ import ./yard { Place, Slot, Spot, Stack, WreckId, Yard, filtering_twice, kinds_
 // A hull, or a slot of the shelf that has something in it, and the wreck that it's named after.
 pub data Holding { place: Place, wreck: WreckId, spot: Spot, is_buried: Bool }
 
-// Returns true if its place leads to it, or else can't be reached because it's buried.
+// Returns true if its place leads to it, or else names it but can't be reached because it's buried.
 spec fn Holding.is_in(self, yard: Yard) -> Bool {
   if @is_buried {
     not (yard.uncovered(@place) returns _)
+      and @place is :level(stack, level)
+      and yard.hulls(stack).get(level - 1) == @wreck
+      and @spot is :on_hull
   } else {
     yard.uncovered(@place) returns (id, spot) and (id, spot) == (@wreck, @spot)
   }
@@ -29,10 +32,20 @@ spec fn is_among(id: WreckId, spot: Spot, found: [Holding]) -> Bool {
   }
 }
 
+// Returns true if this hull is in the list, buried or not.
+spec fn has_hull(id: WreckId, found: [Holding]) -> Bool {
+  any holding in found { holding.wreck == id and holding.spot is :on_hull }
+}
+
+spec fn has_hulls(ids: [WreckId], found: [Holding]) -> Bool {
+  every id in ids { has_hull(id, found) }
+}
+
 // Lists the shelf, and then each stack from the top down.
 pub fn holdings(game: Game) -> List<Holding> {
   claim every holding in result { holding.is_in(game.yard) }
   claim every place: Place { is_listed(game.yard, place, result) }
+  claim every stack: Stack { has_hulls(game.yard.hulls(stack), result) }
 
   var found = List<Holding>()
   for slot in 1..shelf_size + 1 {
@@ -47,6 +60,7 @@ pub fn holdings(game: Game) -> List<Holding> {
     invariant every holding in found { holding.is_in(game.yard) }
     invariant every slot: Slot { is_listed(game.yard, :shelf(slot), found) }
     invariant every done in Stack.all[..stacks_done] { is_listed(game.yard, :top(done), found) }
+    invariant every done in Stack.all[..stacks_done] { has_hulls(game.yard.hulls(done), found) }
 
     hulls = game.yard.hulls(stack)
     for at, wreck in reverse hulls {
@@ -54,6 +68,8 @@ pub fn holdings(game: Game) -> List<Holding> {
       invariant every slot: Slot { is_listed(game.yard, :shelf(slot), found) }
       invariant every done in Stack.all[..stacks_done] { is_listed(game.yard, :top(done), found) }
       invariant at == hulls.size or is_listed(game.yard, :top(stack), found)
+      invariant every done in Stack.all[..stacks_done] { has_hulls(game.yard.hulls(done), found) }
+      invariant every done in at..hulls.size { has_hull(hulls[done], found) }
 
       is_buried = at < hulls.size - 1
       place: Place = if is_buried { :level(stack, at + 1) } else { :top(stack) }
@@ -92,6 +108,12 @@ pub fn leads(game: Game, call: Call, verdict: Verdict) -> List<Holding> {
     }
   }
 
+  claim every stack: Stack {
+    every id in game.yard.hulls(stack) {
+      if answers(game, call, verdict, id, :on_hull) { has_hull(id, result) }
+    }
+  }
+
   claim every lead in result { result[0].rank(game, call) <= lead.rank(game, call) }
 
   kind = call.request.kind
@@ -108,8 +130,40 @@ pub fn leads(game: Game, call: Call, verdict: Verdict) -> List<Holding> {
   found
 }
 
+// Returns true if no part in the yard, buried or not, is known to fit and fetches more than this.
+spec fn Holding.fetches_most(self, game: Game, call: Call) -> Bool {
+  offer = worth_to(call, game.yard, @wreck, @spot)
+  (every slot: Slot {
+    if game.yard.uncovered(:shelf(slot)) returns (id, spot)
+        and answers(game, call, :fits, id, spot) {
+      worth_to(call, game.yard, id, spot) <= offer
+    }
+  })
+    and every stack: Stack {
+      every id in game.yard.hulls(stack) {
+        if answers(game, call, :fits, id, :on_hull) {
+          worth_to(call, game.yard, id, :on_hull) <= offer
+        }
+      }
+    }
+}
+
 // Returns the buried part that's known to fit and fetches most, if that's more than the first lead.
 pub fn better_buried(game: Game, call: Call) -> Holding? {
+  // Either this or the first lead fetches most.
+  claim if leads(game, call, :fits).first() is some(lead) {
+    (result else lead).fetches_most(game, call)
+  }
+
+  claim if result is some(buried) {
+    buried.is_buried
+      and buried.is_in(game.yard)
+      and answers(game, call, :fits, buried.wreck, buried.spot)
+      and leads(game, call, :fits).first() is some(lead)
+      and worth_to(call, game.yard, buried.wreck, buried.spot)
+        > worth_to(call, game.yard, lead.wreck, lead.spot)
+  }
+
   fitting = leads(game, call, :fits)
   first = try fitting.first()
   best = try fitting.max_by(lead => offer_for(game, call, lead))
