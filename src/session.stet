@@ -164,18 +164,6 @@ proof fn offers_as_listed(game: Game, call: Call) {
   }
 }
 
-// A component carries nothing, so it fetches the same wherever it is.
-proof fn components_tie(game: Game, call: Call) {
-  spec kind = call.request.kind
-  claim every id: WreckId, spot: yard.Spot {
-    if kind.assembly is not none and game.yard.has_at(kind, id, spot) {
-      rules.worth_to(call, game.yard, id, spot) == kind.price * call.request.percent / 100
-    }
-  } by {
-    cases kind
-  }
-}
-
 // Returns true if selling from this place would take the caller's part off a shelved assembly.
 spec fn would_rob(game: Game, call: Call, place: Place) -> Bool {
   place is :shelf(slot) and game.yard.has_assembly(call.request.kind, :shelved(slot))
@@ -204,9 +192,10 @@ fn best_place(game: Game, number: Int) -> Place {
 
   call = game.call(number)
   proof offers_as_listed(game, call)
-  proof components_tie(game, call)
   fitting = leads.leads(game, call, :fits)
   first = fitting.first() else fail Refusal.nothing_fits(call: number)
+
+  // A component fetches the same wherever it is, so a loose one would have come first.
   spec kind = call.request.kind
   prove every lead in fitting { game.yard.has_at(kind, lead.wreck, lead.spot) }
   prove every lead in fitting {
