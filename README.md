@@ -82,7 +82,11 @@ Calls and the auction
 - Ringing back never raises a caller's offer. An offer above the usual price drops to that price, and
   any other stays as it was.
 - `sell` with no place picks an uncovered part that's known to fit, if there is one. No other such part
-  fetches more, and the shelf wins a tie.
+  fetches more, and the shelf wins a tie. It never robs a shelved assembly while a loose part is known
+  to fit.
+- If any part in the yard is known to fit a call, then its first lead or the buried part that's picked for
+  a second line fetches most. That part is known to fit, is at the place given, and fetches more than the
+  first lead. That the page prints them is only tested.
 - Each week has a lot for every car that left the road, of the same model and year.
 - The only cars in town that raise a lot's guide price are those of its own model that are 7 or older.
   Rivals bid within a quarter of the guide, and a tie goes to them.
@@ -115,6 +119,10 @@ really fits, and that a rival's bid stays sealed until you make yours.
 ## What's only tested
 - How a line is read, that each command makes the move it names, and all that's printed. In random
   play, the calls, lots, stacks, shelf and notes on the page are compared with the game.
+- That a sum's commas may only mark the thousands. Every placing of them in up to eight digits is tried.
+- The leads, on the week's page and on `ring`'s list: their second lines, and which slot or stack comes
+  first in a tie, there and for `sell`. In crowded yards, they're compared with a plain model.
+- That no line of leads is over 19 columns, and no line of a table of calls is over 80.
 - That every call that ran out last week can be rung back if its car is still in town, and that `ring`
   lists just those. In whole leases of random ringing and selling, the calls, the offers and the answers
   to `ring` are compared with a plain model.

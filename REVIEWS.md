@@ -57,3 +57,7 @@ None of these breaks a written rule, but each can cost a player something.
    sale. Yet `try 3 A`, `sell 3` earns $104. The help does give the leads in this order.
 4. **A comma anywhere in a bid is ignored.** In town 7, `bid 3 12,50` pays $1,250 for a lot whose guide is
    $192, though `bid 3 250.00` is refused.
+
+## 2027-01-07, what the owner decided
+The first review's four points are settled, and stay as they are. The second review's four have been fixed,
+and NOTES.md has the new rules.
