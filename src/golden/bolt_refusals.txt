@@ -1,35 +1,90 @@
+# `bolt` gives the first refusal that applies.
+$ tmp/main --seed 3
+== THE SALVAGE YARD: town 3 ====================================================
+It's 1985, and you hold the lease on a cramped scrapyard until the end of 1999.
+Bid on wrecks, sell their parts to callers, and crush what you have no room for.
+The makers share more parts than they admit, and today's best sellers will all
+break down one day.
+Type help to learn the trade, or jump in with: bid 1 250
+
+== Week 1 of 60: Winter 1985 ===================================================
+GAZETTE  Last year's favorite was the Okuda Quartz. A mechanic swears he's seen
+         the Corvane Zonda's mirror in some Okuda.
+
+CALL  From   Car                 Wants     Offer  Waits  Leads
+   1  Abbot  '72 Halden Swift    engine     $785  2 wk   on lot 1
+   2  Okoro  '76 Halden Tern     headlamp    $80  2 wk
+   3  Voss   '77 Corvane Cirrus  radiator   $116  1 wk
+   4  Zale   '77 Corvane Solano  radiator   $148  2 wk
+   5  Eng    '81 Halden Wren     radiator   $222  no
+
+LOT  Wreck               Good parts    In town  Scrap  Guide  Story
+  1  '69 Halden Swift    E.s . .rh D.    5       $116   $163  worn out
+  2  '70 Okuda Jasper    .as . .rh Dm   12       $149   $207  worn out
+  3  '70 Halden Swift    .as . Nrh D.    5       $100   $145  worn out
+  4  '71 Corvane Vortex  Ea. G Nrh Dm    0       $136   $202  worn out
+
+The yard is empty. Room on the stacks: A 3, B 3, C 3, D 3
+
+The shelf is empty. Room on the shelf: 10
+
+[$1,500, 12 hours left] Rent is $150. The crusher pays $163 a tonne.
+> bid 3 190 A
 Sold! Yuki Lund's '70 Halden Swift is yours, on top of stack A.
 [$1,310, 12 hours left]
+> bid 1 210 A
 Sold! Uma Roth's '69 Halden Swift is yours, on top of stack A.
 [$1,100, 12 hours left]
+> bolt
 Write it as: bolt PART [PLACE] SLOT. For example: bolt starter A S1
+> bolt alternator A B
 Write it as: bolt PART [PLACE] SLOT. For example: bolt starter A S1
+> bolt gearbox A S1
 Only a part that an assembly carries can be bolted on.
+> bolt engine S1
 Only a part that an assembly carries can be bolted on.
+> bolt alternator S1
 There's nothing at S1.
+> pull engine A
 The engine with starter goes on the shelf, at S1.
 [$1,100, 8 hours left]
+> bolt radiator A S1
 There's no good nose at S1.
+> bolt starter A1 S1
 That engine has its starter already.
+> bolt alternator A1 S1
 A1 is buried. Move or crush the top of stack A first.
+> bolt alternator S1
 You have no alternator at hand that's known to fit.
+> bolt alternator B S1
 There's nothing at B.
+> bolt alternator A S1
 There's no good alternator at A.
+> try door A S1
 Only a part that an assembly carries can be bolted on.
+> try radiator A S1
 There's no good nose at S1.
+> pull door A
 The door goes on the shelf, at S2.
 [$1,100, 6 hours left]
+> pull radiator A
 The radiator goes on the shelf, at S3.
 [$1,100, 5 hours left]
+> pull headlamp A
 The headlamp goes on the shelf, at S4.
 [$1,100, 4 hours left]
+> move A B
 The crane swings the '69 Halden Swift onto stack B.
 [$1,100, 3 hours left]
+> pull starter A
 The starter goes on the shelf, at S5.
 [$1,100, 2 hours left]
+> pull radiator A
 The radiator goes on the shelf, at S6.
 [$1,100, 1 hour left]
+> bolt alternator S1
 That takes 2 hours, and you have 1 left this week.
+> quit
 
 == The yard closes: Winter 1985 ================================================
 You hand in the keys, and the crusher takes what's left.

@@ -1,3 +1,39 @@
+# A call is closed until it's rung back, and is then tried and sold like any other.
+$ tmp/main --seed 16
+== THE SALVAGE YARD: town 16 ===================================================
+It's 1985, and you hold the lease on a cramped scrapyard until the end of 1999.
+Bid on wrecks, sell their parts to callers, and crush what you have no room for.
+The makers share more parts than they admit, and today's best sellers will all
+break down one day.
+Type help to learn the trade, or jump in with: bid 1 250
+
+== Week 1 of 60: Winter 1985 ===================================================
+GAZETTE  Okuda unveils the Agate, an "all-new" wagon. Last year's favorite was
+         the Okuda Quartz. A mechanic swears he's seen the Halden Plover's
+         gearbox in some Corvane.
+
+CALL  From   Car                  Wants        Offer  Waits  Leads
+   1  Lund   '70 Corvane Squall   alternator    $133  1 wk
+   2  Judd   '71 Okuda Pearl      radiator      $112  2 wk   on lot 1
+   3  Gill   '73 Halden Finch     door          $293  1 wk
+   4  Frost  '74 Halden Finch     engine      $1,075  no     on lot 2
+   5  Zale   '74 Okuda Pearl      alternator    $171  no     on lot 1
+   6  Abbot  '74 Corvane Flurry   alternator    $141  1 wk
+   7  Shah   '74 Corvane Flurry   engine        $726  2 wk
+   8  Shah   '74 Corvane Norther  starter       $111  1 wk
+   9  Cole   '79 Corvane Norther  starter        $94  1 wk
+  10  Cole   '81 Halden Raven     door          $296  1 wk
+
+LOT  Wreck             Good parts    In town  Scrap  Guide  Story
+  1  '70 Okuda Pearl   .a. G Nr. Dm    6       $152   $221  worn out
+  2  '72 Halden Finch  E.s . Nr. .m   16       $109   $197  worn out
+
+The yard is empty. Room on the stacks: A 3, B 3, C 3, D 3
+
+The shelf is empty. Room on the shelf: 10
+
+[$1,500, 12 hours left] Rent is $150. The crusher pays $149 a tonne.
+> next
 
 == Week 2 of 60: Spring 1985 ===================================================
 CALL  From   Car                  Wants       Offer  Waits  Leads
@@ -27,20 +63,29 @@ The yard is empty. Room on the stacks: A 3, B 3, C 3, D 3
 The shelf is empty. Room on the shelf: 10
 
 [$1,350, 12 hours left] Rent is $150. The crusher pays $121 a tonne.
+> sell 4
 Nobody is waiting on call 4.
+> try 4 A
 Nobody is waiting on call 4.
+> ring 4
 Ada Frost still needs the engine, and offers $660 this week.
 [$1,350, 11 hours left]
+> bid 4 283
 Sold! Milo Bassi's '74 Halden Finch is yours, on top of stack A.
 [$1,067, 11 hours left]
+> ring 5
 Bert Zale still needs the alternator, and offers $130 this week.
 [$1,067, 10 hours left]
+> try 5 A
 The Halden Finch's alternator won't go on the Okuda Pearl: the pulley misses the
 belt. You note it down.
 [$1,067, 8 hours left]
+> sell 4
 Ada Frost pays $550 for the engine with alternator from the '74 Halden Finch.
 [$1,617, 4 hours left]
+> ring
 There's nobody to ring back.
+> ^D
 
 == The yard closes: Spring 1985 ================================================
 You hand in the keys, and the crusher takes what's left.

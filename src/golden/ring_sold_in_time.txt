@@ -1,7 +1,46 @@
+# A call that was sold to can't be rung back.
+$ tmp/main --seed 20
+== THE SALVAGE YARD: town 20 ===================================================
+It's 1985, and you hold the lease on a cramped scrapyard until the end of 1999.
+Bid on wrecks, sell their parts to callers, and crush what you have no room for.
+The makers share more parts than they admit, and today's best sellers will all
+break down one day.
+Type help to learn the trade, or jump in with: bid 1 250
+
+== Week 1 of 60: Winter 1985 ===================================================
+GAZETTE  Corvane unveils the Breeze, an "all-new" compact. Last year's favorite
+         was the Okuda Opal. A mechanic swears he's seen the Halden Tern's
+         alternator in some Okuda.
+
+CALL  From  Car                 Wants     Offer  Waits  Leads
+   1  Judd  '73 Halden Snipe    door       $426  no     on lot 1
+   2  Voss  '73 Okuda Garnet    radiator   $214  no
+   3  Webb  '73 Okuda Garnet    mirror     $109  no
+   4  Tran  '74 Halden Osprey   radiator   $126  2 wk
+   5  Yoon  '74 Halden Snipe    radiator   $112  2 wk   on lot 1
+   6  Shah  '74 Corvane Vortex  nose       $418  2 wk
+   7  Ito   '75 Corvane Vortex  nose       $573  1 wk
+   8  Webb  '75 Corvane Vortex  headlamp    $96  1 wk
+
+LOT  Wreck             Good parts    In town  Scrap  Guide  Story
+  1  '69 Halden Snipe  Eas . Nrh Dm   17       $135   $260  worn out
+  2  '70 Halden Robin  ..s . N.. .m    7        $67    $92  worn out
+  3  '70 Corvane Gale  .as . N.h D.   14        $72   $132  worn out
+  4  '71 Okuda Agate   ... G .rh D.    0       $115   $147  worn out
+  5  '72 Halden Robin  .as G .rh D.    7        $76   $138  worn out
+
+The yard is empty. Room on the stacks: A 3, B 3, C 3, D 3
+
+The shelf is empty. Room on the shelf: 10
+
+[$1,500, 12 hours left] Rent is $150. The crusher pays $120 a tonne.
+> bid 1 326
 Sold! Omar Abbot's '69 Halden Snipe is yours, on top of stack A.
 [$1,174, 12 hours left]
+> sell 1
 June Judd pays $426 for the door with mirror from the '69 Halden Snipe.
 [$1,600, 10 hours left]
+> next
 
 == Week 2 of 60: Spring 1985 ===================================================
 CALL  From   Car                  Wants       Offer  Waits  Leads
@@ -30,10 +69,13 @@ Room on the stacks: A 2, B 3, C 3, D 3
 The shelf is empty. Room on the shelf: 10
 
 [$1,450, 12 hours left] Rent is $150. The crusher pays $146 a tonne.
+> ring
 CALL  From  Car               Wants     Offer  Waits  Leads
    2  Voss  '73 Okuda Garnet  radiator   $140  no     try A
    3  Webb  '73 Okuda Garnet  mirror      $70  no
+> ring 1
 There's nobody to ring back on call 1.
+> ^D
 
 == The yard closes: Spring 1985 ================================================
 You hand in the keys, and the crusher takes what's left.

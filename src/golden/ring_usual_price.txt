@@ -1,3 +1,40 @@
+# A caller who was in a hurry is rung back, and pays the usual price.
+$ tmp/main --seed 20
+== THE SALVAGE YARD: town 20 ===================================================
+It's 1985, and you hold the lease on a cramped scrapyard until the end of 1999.
+Bid on wrecks, sell their parts to callers, and crush what you have no room for.
+The makers share more parts than they admit, and today's best sellers will all
+break down one day.
+Type help to learn the trade, or jump in with: bid 1 250
+
+== Week 1 of 60: Winter 1985 ===================================================
+GAZETTE  Corvane unveils the Breeze, an "all-new" compact. Last year's favorite
+         was the Okuda Opal. A mechanic swears he's seen the Halden Tern's
+         alternator in some Okuda.
+
+CALL  From  Car                 Wants     Offer  Waits  Leads
+   1  Judd  '73 Halden Snipe    door       $426  no     on lot 1
+   2  Voss  '73 Okuda Garnet    radiator   $214  no
+   3  Webb  '73 Okuda Garnet    mirror     $109  no
+   4  Tran  '74 Halden Osprey   radiator   $126  2 wk
+   5  Yoon  '74 Halden Snipe    radiator   $112  2 wk   on lot 1
+   6  Shah  '74 Corvane Vortex  nose       $418  2 wk
+   7  Ito   '75 Corvane Vortex  nose       $573  1 wk
+   8  Webb  '75 Corvane Vortex  headlamp    $96  1 wk
+
+LOT  Wreck             Good parts    In town  Scrap  Guide  Story
+  1  '69 Halden Snipe  Eas . Nrh Dm   17       $135   $260  worn out
+  2  '70 Halden Robin  ..s . N.. .m    7        $67    $92  worn out
+  3  '70 Corvane Gale  .as . N.h D.   14        $72   $132  worn out
+  4  '71 Okuda Agate   ... G .rh D.    0       $115   $147  worn out
+  5  '72 Halden Robin  .as G .rh D.    7        $76   $138  worn out
+
+The yard is empty. Room on the stacks: A 3, B 3, C 3, D 3
+
+The shelf is empty. Room on the shelf: 10
+
+[$1,500, 12 hours left] Rent is $150. The crusher pays $120 a tonne.
+> next
 
 == Week 2 of 60: Spring 1985 ===================================================
 CALL  From   Car                 Wants       Offer  Waits  Leads
@@ -23,19 +60,25 @@ The yard is empty. Room on the stacks: A 3, B 3, C 3, D 3
 The shelf is empty. Room on the shelf: 10
 
 [$1,350, 12 hours left] Rent is $150. The crusher pays $146 a tonne.
+> ring
 CALL  From  Car               Wants     Offer  Waits  Leads
    1  Judd  '73 Halden Snipe  door       $260  no     on lot 3
    2  Voss  '73 Okuda Garnet  radiator   $140  no
    3  Webb  '73 Okuda Garnet  mirror      $70  no
+> ring 1
 June Judd still needs the door, and offers $260 this week.
 [$1,350, 11 hours left]
+> bid 3 297
 Sold! Dev Novak's '72 Halden Snipe is yours, on top of stack A.
 [$1,053, 11 hours left]
+> sell 1
 June Judd pays $260 for the door with mirror from the '72 Halden Snipe.
 [$1,313, 9 hours left]
+> ring
 CALL  From  Car               Wants     Offer  Waits  Leads
    2  Voss  '73 Okuda Garnet  radiator   $140  no
    3  Webb  '73 Okuda Garnet  mirror      $70  no
+> books
 WRECK             Bought  Paid  Parts  Scrap  Profit  Now at
 '72 Halden Snipe  '85     $297   $260     $0    -$37  A
 
@@ -49,6 +92,7 @@ Wrecks          -$297
 Manuals            $0
 Rent            -$150
 CASH           $1,313
+> ^D
 
 == The yard closes: Spring 1985 ================================================
 You hand in the keys, and the crusher takes what's left.

@@ -1,3 +1,5 @@
+# Town 9 opens and closes as it always has, with 193 swaps.
+$ tmp/main --seed 9
 == THE SALVAGE YARD: town 9 ====================================================
 It's 1985, and you hold the lease on a cramped scrapyard until the end of 1999.
 Bid on wrecks, sell their parts to callers, and crush what you have no room for.
@@ -28,6 +30,7 @@ The yard is empty. Room on the stacks: A 3, B 3, C 3, D 3
 The shelf is empty. Room on the shelf: 10
 
 [$1,500, 12 hours left] Rent is $150. The crusher pays $141 a tonne.
+> quit
 
 == The yard closes: Winter 1985 ================================================
 You hand in the keys, and the crusher takes what's left.
