@@ -1,6 +1,7 @@
 import ./game { plant, with_gift }
 import ./players
-import ./session { reply, with_rebuilt_nose }
+import ./session { reply }
+import ./testing/fixtures { with_rebuilt_nose }
 
 fn last_amount(line: Str) -> Int {
   word = line.words().last() else panic("a line has words")

@@ -1,7 +1,4 @@
-fn catalog_for(seed: u32) -> Catalog {
-  var rng = random.new(seed)
-  Catalog.generate(edit rng)
-}
+import ./testing/fixtures { catalog_for }
 
 test "every maker has one model of each body on sale in every year" (seed: u32) {
   models = catalog_for(seed).models

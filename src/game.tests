@@ -1,6 +1,15 @@
 import fnv
 import ./leads
-import ./session { snapshots }
+import ./session
+import ./testing/fixtures { new_wreck }
+import ./testing/random_play { last_snapshot }
+
+// These four fixtures write fields that only this module may. The others are in testing/.
+
+// Puts a wreck of this model on a stack, for nothing. It's whole, but for any ruined parts.
+pub fn plant(edit game: Game, model: ModelId, stack: Stack, ruined: [Kind] = []) {
+  game.yard.receive(new_wreck(model, ruined), stack)
+}
 
 // Returns a game whose cash will last the whole lease, with the gift entered as a rent rebate.
 pub fn with_gift(seed: u32, gift: Size) -> Game {
@@ -84,7 +93,7 @@ test "closing the yard crushes all that's in it" {
 
 test "however a game ends, every kilo that's left is paid for at that week's price" (seed: u32) {
   set_time_limit(120s)
-  start = snapshots(seed).last() else panic("there are twelve")
+  start = last_snapshot(seed)
   for ending in [Stage.retired, :evicted, :lease_over] {
     var game = copy start
     if ending is :evicted {
@@ -124,23 +133,6 @@ test "quit pays the rent that next would in any week, and scores the same in the
 
     game.end_week()
   }
-}
-
-// Puts a wreck of this model on a stack, for nothing. It's whole, but for any ruined parts.
-pub fn plant(edit game: Game, model: ModelId, stack: Stack, ruined: [Kind] = []) {
-  var spots = [yard.Spot.on_hull; parts.kind_count]
-  for kind in ruined { spots[Int(kind)] = :ruined }
-  wreck = yard.Wreck {
-    model,
-    year: 1980,
-    fate: :rear_crash,
-    shell_kilos: 500,
-    bought_week: 1,
-    paid: 0,
-    spots,
-  }
-
-  game.yard.receive(wreck, stack)
 }
 
 // Returns a game with a call that another model's part would answer, and that model.

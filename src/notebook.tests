@@ -1,9 +1,4 @@
-import random
-
-fn catalog_for(seed: u32) -> Catalog {
-  var rng = random.new(seed)
-  Catalog.generate(edit rng)
-}
+import ./testing/fixtures { catalog_for }
 
 // With few models, one trial often bears on another.
 const few = 6

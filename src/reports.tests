@@ -1,6 +1,6 @@
 import random
 import ./game { with_gift }
-import ./session { snapshots }
+import ./testing/random_play { last_snapshot }
 
 test "a model is found by its name, but not before its launch" {
   game = Game(each(1, 7))  // Town 7 has two launches in 1985.
@@ -64,7 +64,7 @@ fn models_in(game: Game, text: Str) -> List<ModelId> {
 
 test "a model's notes print all that's known of it, and nothing false" (seed: u32) {
   set_time_limit(120s)
-  game = snapshots(seed).last() else panic("there are twelve")
+  game = last_snapshot(seed)
   ids = List.filled_by(game.catalog.models.size, id => ModelId(id))
   for id in ids {
     page = model_notes(game, id)
@@ -89,7 +89,7 @@ test "a model's notes print all that's known of it, and nothing false" (seed: u3
 
 test "the list of swaps prints each known family once" (seed: u32) {
   set_time_limit(120s)
-  game = snapshots(seed).last() else panic("there are twelve")
+  game = last_snapshot(seed)
   ids = List.filled_by(game.catalog.models.size, id => ModelId(id))
   for kind in Kind.all {
     var expected = List<Text>()

@@ -1,8 +1,10 @@
-import ./crowding { crowded_yards }
 import ./game { plant, with_gift }
 import ./notebook { Verdict }
 import ./rebuilding { rebuilds }
-import ./session { snapshots, with_rebuilt_nose, with_zondas_on }
+import ./session
+import ./testing/crowding { crowded_yards }
+import ./testing/fixtures { with_rebuilt_nose, with_zondas_on }
+import ./testing/random_play { last_snapshot, snapshots }
 
 // Returns the line that has this text, with single spaces between its words.
 fn line_with(page: Str, text: Str) -> Text {
@@ -463,7 +465,7 @@ test "a wreck's market counts its own model's cars, and the others known to shar
   seed: u32,
 ) {
   set_time_limit(120s)
-  game = snapshots(seed).last() else panic("there are twelve")
+  game = last_snapshot(seed)
   for wreck in game.yard.wrecks {
     expect market(game, wreck.model, wreck.parts_at(:on_hull)).trim()
       == takers_of(game, wreck, wreck.parts_at(:on_hull))

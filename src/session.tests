@@ -1,18 +1,8 @@
-import random { Rng }
-import ./game { plant, with_gift }
-import ./yard { shelf_size }
-
-// Plays each line, and expects its answer to begin with the text beside it.
-fn converse(seed: u32, turns: [(Str, Str)]) {
-  var game = Game(seed)
-  continue_with(edit game, turns)
-}
-
-pub fn continue_with(edit game: Game, turns: [(Str, Str)]) {
-  for (line, expected) in turns {
-    expect (line, reply(edit game, line).first_bytes(expected.size)) == (line, expected)
-  }
-}
+import random
+import ./game { with_gift }
+import ./testing/dialogue { continue_with, converse, set_up }
+import ./testing/fixtures { plant_named, with_rebuilt_nose, with_zondas_on }
+import ./testing/random_play { random_line }
 
 test "a first week in town 7" {
   converse(7, [
@@ -42,58 +32,6 @@ test "a first week in town 7" {
     ("crush a", "There's nothing at A.\n"),
     ("next", "\n== Week 2 of 60: Spring 1985 =="),
   ])
-}
-
-// Returns a command that makes sense often enough to keep a yard busy.
-fn random_line(game: Game, edit rng: Rng) -> Text {
-  calls = game.town.calls()
-  call = if calls.is_empty() { 0 } else { calls[rng.below(calls.size)].request.number }
-  lapsed = rng.choice(game.town.callbacks(game.week))?.request.number else call
-  (stack, other) = (Stack.all[rng.below(4)].letter, Stack.all[rng.below(4)].letter)
-  places: List<Text> = [stack, stack, "{stack}{rng.between(1, 3)}", "S{rng.between(1, shelf_size)}"]
-  place = places[rng.below(places.size)]
-  slot = "S{rng.between(1, shelf_size)}"
-  kind = Kind.all[rng.below(Kind.all.size)].name
-  model = game.catalog.models[rng.below(game.catalog.models.size)].name
-  lines: List<Text> = [
-    "bid {rng.between(1, 5)} {rng.between(150, 300)}",
-    "bid {rng.between(1, 5)} {rng.between(150, 300)} {stack}",
-    "sell {call}",
-    "sell {call}",
-    "sell {call} {place}",
-    "try {call} {place}",
-    "try {kind} {place} {other}",
-    "pull {kind} {place}",
-    "bolt {kind} {slot}",
-    "bolt {kind} {place} {slot}",
-    "try {kind} {place} {slot}",
-    "move {stack} {other}",
-  ]
-  rarer: List<Text> = [
-    "crush {place}",
-    "ring",
-    "ring {lapsed}",
-    "manual {model}",
-    "notes {model}",
-    "notes",
-    "town",
-    "town {model}",
-    "books",
-    "next",
-  ]
-  if rng.below(5) == 0 { rarer[rng.below(rarer.size)] } else { lines[rng.below(lines.size)] }
-}
-
-// Returns a game as it stood at intervals in a busy spell of random play.
-pub fn snapshots(seed: u32) -> List<Game> {
-  var game = with_gift(seed, 30_000), rng = random.new(seed), games = List<Game>()
-  for _ in 0..12 {
-    for _ in 0..65 { _ = reply(edit game, random_line(game, edit rng)) }
-    games.push(game)
-    game.end_week()
-  }
-
-  games
 }
 
 // Every part that's in stock is somewhere that the player can see, and a slot holds one piece.
@@ -176,27 +114,6 @@ test "README.md's first swap is found by a manual or by a trial" {
   ])
 }
 
-// Returns town 7, where call 2 offers $317 for a Zonda's door, with a whole Zonda on each of these.
-pub fn with_zondas_on(stacks: [Stack]) -> Game {
-  var game = Game(7)
-  for stack in stacks { plant(edit game, model_named(game, "zonda"), stack) }
-  game
-}
-
-// Returns week 2 of town 7, where call 4 offers $836 for a Flurry's nose. S1 has the nose and
-// headlamp of the Flurry on stack B, with the radiator of the Zonda on stack A bolted on.
-pub fn with_rebuilt_nose() -> Game {
-  var game = with_zondas_on([:a])
-  plant(edit game, model_named(game, "flurry"), :b)
-  for line in ["pull radiator b", "crush s1", "pull nose b", "try radiator a s1"] {
-    _ = reply(edit game, line)
-  }
-
-  _ = game.bolt(:radiator, :top(:a), 1)
-  game.end_week()
-  game
-}
-
 test "sell with no place takes the uncovered part that fetches most, and the shelf's in a tie" {
   (setup, wreck, price) = each(
     ("pull mirror a", 1, 317),
@@ -215,28 +132,28 @@ test "sell with no place takes the uncovered part that fetches most, and the she
 test "a hull whose wanted part is already on the shelf may be buried" {
   var game = with_zondas_on([:a])
   _ = reply(edit game, "pull door a")
-  for stack in [Stack.b, :b, :c, :c, :d, :d] { plant(edit game, model_named(game, "wren"), stack) }
+  plant_named(edit game, "wren", [:b, :b, :c, :c, :d, :d])
   expect reply(edit game, "bid 1 430").contains("stack A")
 }
 
 test "a wanted hull isn't buried just because another has the same part" {
   var game = with_zondas_on([:a, :b])
-  for stack in [Stack.c, :c, :d, :d] { plant(edit game, model_named(game, "wren"), stack) }
+  plant_named(edit game, "wren", [:c, :c, :d, :d])
   expect reply(edit game, "bid 1 430").contains("stack C")
 }
 
 test "a wanted hull is buried only when there's no other room, and a full yard takes no bid" {
   var game = with_zondas_on([:a, :a, :b])
-  for stack in [Stack.c, :c, :c, :d, :d, :d] { plant(edit game, model_named(game, "wren"), stack) }
+  plant_named(edit game, "wren", [:c, :c, :c, :d, :d, :d])
   expect reply(edit game, "bid 1 430").contains("stack B")
   expect reply(edit game, "bid 2 250").contains("stack A")
-  plant(edit game, model_named(game, "wren"), :b)
+  plant_named(edit game, "wren", [:b])
   expect reply(edit game, "bid 3 250") == "All your stacks are full. Crush something first.\n"
 }
 
 test "try PART PLACE STACK tries that part on the top of that stack" {
   var game = with_zondas_on([:a])
-  for name in ["breeze", "flurry"] { plant(edit game, model_named(game, name), :c) }
+  for name in ["breeze", "flurry"] { plant_named(edit game, name, [:c]) }
   expect reply(edit game, "try nose a c")
     .starts_with("It fits! The Corvane Zonda's nose bolts straight onto the Corvane Flurry.")
   expect reply(edit game, "try door a c")
@@ -248,7 +165,7 @@ test "try PART PLACE STACK tries that part on the top of that stack" {
 
 test "try PART PLACE SLOT tries a component on a complete assembly whose hull is gone" {
   var game = with_zondas_on([:a])
-  plant(edit game, model_named(game, "flurry"), :b)
+  plant_named(edit game, "flurry", [:b])
   continue_with(edit game, [
     ("pull nose b", "The nose with radiator and headlamp goes on the shelf, at S1."),
     ("pull door b", "The door with mirror goes on the shelf, at S2."),
@@ -266,7 +183,7 @@ test "try PART PLACE SLOT tries a component on a complete assembly whose hull is
 
 test "a trial on a slot first needs a component and its assembly, and then what any trial needs" {
   var game = with_zondas_on([:a, :a])
-  plant(edit game, model_named(game, "flurry"), :b)
+  plant_named(edit game, "flurry", [:b])
   continue_with(edit game, [
     ("try nose c s1", "Only a part that an assembly carries can be bolted on.\n"),
     ("try radiator c s1", "There's nothing at S1.\n"),
@@ -399,24 +316,15 @@ test "a first model's manual is refused as that, even with no hours or no cash" 
   ])
 }
 
-// Plays these lines, each with a full week's hours, and expects none to be refused.
-fn set_up(edit game: Game, lines: Str) {
-  for line in lines.split(',') {
-    expect (line, reply(edit game, line).ends_with(" left]\n")) == (line, true)
-    game.end_week()
-  }
-}
-
 test "bolt with no place takes the lowest loose part that fits, then a top hull's, and robs nothing" {
   var game = with_gift(7, 9000)
-  (zonda, flurry) = (model_named(game, "zonda"), model_named(game, "flurry"))
-  for stack in [Stack.a, :a, :b, :b, :c, :c, :d, :d] { plant(edit game, zonda, stack) }
-  plant(edit game, flurry, :a)
+  plant_named(edit game, "zonda", [:a, :a, :b, :b, :c, :c, :d, :d])
+  plant_named(edit game, "flurry", [:a])
   set_up(
     edit game,
     "pull mirror a, pull door b, pull mirror c, pull door c, crush c, pull mirror d",
   )
-  plant(edit game, flurry, :b)
+  plant_named(edit game, "flurry", [:b])
   set_up(edit game, "crush d")
 
   // S1 and the top of B have a Flurry's mirror, S2 has a whole door, and A and B bury two more.
@@ -434,7 +342,7 @@ test "bolt with no place takes the lowest loose part that fits, then a top hull'
 
 test "bolting needs no free slot, and a loose part frees its own" {
   var game = with_gift(7, 9000)
-  for stack in [Stack.a, :b] { plant(edit game, model_named(game, "zonda"), stack) }
+  plant_named(edit game, "zonda", [:a, :b])
   for kind in Kind.all.reversed() { set_up(edit game, "pull {kind.name} a") }
   set_up(edit game, "pull engine b")
   for line in ["bolt starter s10 s9", "bolt mirror b s2"] { set_up(edit game, line) }
@@ -445,7 +353,7 @@ test "bolting needs no free slot, and a loose part frees its own" {
 
 test "a bolted component is tried, pulled and crushed by itself as its own wreck's" {
   var game = with_rebuilt_nose()
-  plant(edit game, model_named(game, "wren"), :c)
+  plant_named(edit game, "wren", [:c])
   expect reply(edit game, "try nose s1 c").contains("The Corvane Flurry's nose")
   expect reply(edit game, "try radiator s1 c").contains("The Corvane Zonda's radiator")
   _ = reply(edit game, "pull radiator s1")

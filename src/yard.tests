@@ -1,21 +1,11 @@
-fn whole_wreck() -> Wreck {
-  Wreck {
-    model: 0,
-    year: 1980,
-    fate: :rear_crash,
-    shell_kilos: 500,
-    bought_week: 1,
-    paid: 100,
-    spots: [:on_hull; kind_count],
-  }
-}
+import ./testing/fixtures { new_wreck }
 
 // Returns a yard with this many wrecks in stack A.
 fn yard_with(count: Int) -> Yard {
   require count <= stack_height
 
   var yard = Yard()
-  for _ in 0..count { yard.receive(whole_wreck(), :a) }
+  for _ in 0..count { yard.receive(new_wreck(), :a) }
   yard
 }
 
@@ -35,7 +25,7 @@ test "a level outside the stack holds nothing" {
 test "the crane needs a hull to lift and somewhere else to put it" {
   var yard = yard_with(3)
   expect yard.restack(:b, :c) fails :nothing_at(:top(:b))
-  yard.receive(whole_wreck(), :b)
+  yard.receive(new_wreck(), :b)
   expect yard.restack(:b, :b) fails :same_stack
   expect yard.restack(:b, :a) fails :stack_full(:a)
 }

@@ -1,10 +1,10 @@
 // Yards that are crowded with what the callers want, so that a call has many leads to choose from.
 import random { Rng }
-import ./game { Game, plant, restore_hours, with_gift }
-import ./parts { Kind }
-import ./session
-import ./town { Call }
-import ./yard { Stack }
+import ../game { Game, plant, restore_hours, with_gift }
+import ../parts { Kind }
+import ../session
+import ../town { Call }
+import ../yard { Stack }
 
 // Stacks a damaged wreck, often of the caller's model, and may shelve their part or its assembly.
 fn crowd(edit game: Game, call: Call, edit rng: Rng) {
