@@ -2,6 +2,7 @@ import ./game { plant, with_gift }
 import ./players
 import ./session { reply }
 import ./testing/fixtures { with_rebuilt_nose }
+import ./testing/pages { plain_lines }
 
 fn last_amount(line: Str) -> Int {
   word = line.words().last() else panic("a line has words")
@@ -28,9 +29,6 @@ test "a game in which nothing happened has a short reckoning" {
   expect page.contains("You hand in the keys") and not page.contains("WRECK")
   expect page.contains("You made 0 sales") and page.contains("Your notebook holds 0 of")
 }
-
-// Returns the page's lines, with single spaces between their words.
-fn plain_lines(page: Str) -> List<Text> { page.lines().map(line => line.words().list().join(" ")) }
 
 test "the books and the reckoning tell the story of README.md's example" {
   var game = Game(7)

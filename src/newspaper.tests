@@ -1,3 +1,5 @@
+import ./testing/pages { single_spaced }
+
 fn check_favorite(game: Game, paper: Str) {
   var sold = List.filled(game.catalog.models.size, 0)
   for car in game.town.cars {
@@ -12,7 +14,7 @@ fn check_favorite(game: Game, paper: Str) {
 test "the paper comes once a year, announces each launch and prints only true rumors" {
   var game = Game(u32(each(0..8)))
   while game.stage is :trading {
-    paper = news(game).words().list().join(" ")
+    paper = single_spaced(news(game))
     expect paper.is_empty() == (game.week % 4 != 1)
     for model in game.catalog.models {
       is_new = game.week % 4 == 1 and model.first_year == year_of(game.week)

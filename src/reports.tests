@@ -1,5 +1,6 @@
 import random
 import ./game { with_gift }
+import ./testing/pages { single_spaced }
 import ./testing/random_play { last_snapshot }
 
 test "a model is found by its name, but not before its launch" {
@@ -29,7 +30,7 @@ test "the census counts each car once, in its age group" (seed: u32) {
 test "every caller is in the register of their model" (seed: u32) {
   game = Game(seed)
   for call in game.town.calls() {
-    words = register(game, call.car.model).words().list().join(" ")
+    words = single_spaced(register(game, call.car.model))
     expect words.contains("{call.car.owner} (call {call.request.number})")
   }
 }
@@ -102,7 +103,7 @@ test "the list of swaps prints each known family once" (seed: u32) {
       expected.push_unique("{models.join(" = ")} ({cars.with_noun("car")})")
     }
 
-    printed = interchanges(game, [kind]).words().list().join(" ")
+    printed = single_spaced(interchanges(game, [kind]))
     if expected.is_empty() {
       expect printed.starts_with("You know of no such swaps yet.")
     } else {

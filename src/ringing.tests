@@ -3,9 +3,10 @@ import random { Rng }
 import ./calendar { final_week }
 import ./game { Game, name_owners_apart, plant, with_gift }
 import ./parts { Kind }
-import ./session { reply }
-import ./wording { dollars }
 import ./screen
+import ./session { reply }
+import ./testing/pages { call_rows }
+import ./wording { dollars }
 
 data Caller {
   owner: Text,
@@ -72,7 +73,8 @@ fn Phone.check(self, edit game: Game) {
   var open = List<Text>(), lapsed = List<Text>()
   for number, caller in @callers {
     if caller.is_open(game) {
-      waits = if caller.last_week == game.week { "no" } else { "{caller.last_week - game.week}" }
+      weeks = caller.last_week - game.week
+      waits = if weeks == 0 { "no" } else { "{weeks} wk" }
       open.push("{number} {caller.kind.name} {dollars(caller.offer())} {waits}")
     } else if caller.can_be_rung(game) {
       offer = Caller { ..caller, times_rung: 1 }.offer()
@@ -80,17 +82,11 @@ fn Phone.check(self, edit game: Game) {
     }
   }
 
-  expect calls_on(screen.overview(game)) == open
-  expect calls_on(reply(edit game, "ring")) == lapsed
-}
-
-// Returns the number, the part, the offer and the wait of each row in a page's first table.
-fn calls_on(page: Str) -> List<Text> {
-  lines = page.lines()
-  lines[1..lines.find("") else lines.size].map(line => {
-    words = line.words().list()
-    "{words[0]} {words[5..8].join(" ")}"
-  })
+  for (page, expected) in [(screen.overview(game), open), (reply(edit game, "ring"), lapsed)] {
+    rows = call_rows(page)
+    expect rows.map(row => "{row.number} {row.wants} {row.offer} {row.waits}") == expected
+    expect rows.all(row => row.leads.size == 1)  // The yard is empty, so none has a second line.
+  }
 }
 
 fn play(seed: u32) -> Phone {

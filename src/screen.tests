@@ -4,13 +4,8 @@ import ./rebuilding { rebuilds }
 import ./session
 import ./testing/crowding { crowded_yards }
 import ./testing/fixtures { with_rebuilt_nose, with_zondas_on }
+import ./testing/pages { CallRow, call_rows, line_with, rows_under }
 import ./testing/random_play { last_snapshot, snapshots }
-
-// Returns the line that has this text, with single spaces between its words.
-fn line_with(page: Str, text: Str) -> Text {
-  line = page.lines().first_where(line => line.contains(text)) else return "no {text} in\n{page}"
-  line.words().list().join(" ")
-}
 
 // Returns week 4 of a game, in which call 8 is for the radiator of the hull in stack A.
 fn game_with_a_match() -> Game {
@@ -69,15 +64,6 @@ test "a call points to a lot that has its part, and warns that a robbed assembly
   _ = game.pull(:mirror, :top(:a))
   expect line_with(overview(game), "Okoro").ends_with("FITS A for $231")
   expect game.sell(2, :top(:a)).price == 231
-}
-
-// Returns the words of each row of the table that has this heading.
-fn rows_under(page: Str, heading: Str) -> List<List<Str>> {
-  lines = page.lines()
-  at = lines.find_where(line => line.starts_with(heading)) else return []
-  rest = lines[at + 1..]
-  size = rest.find_where(line => line.is_empty() or line.starts_with("Room")) else rest.size
-  rest[..size].map(line => line.words().list())
 }
 
 test "every car that leaves the road is listed as a lot that takes a bid, however many there are" {
@@ -219,26 +205,6 @@ fn sources(game: Game, call: Call, verdict: Verdict) -> List<Source> {
   (loose + on_assemblies + on_hulls).sorted_by(source => (source.is_buried, -source.offer))
 }
 
-// One call in a table: its words to the left of the Leads heading, and each line that's under that.
-data Row { words: List<Text>, leads: List<Text> }
-
-// Reads the table of calls that a page begins with, if it has one.
-fn call_rows(page: Str) -> List<Row> {
-  lines = page.lines()
-  column = lines[0].find_bytes("Leads") else return []
-  var rows = List<Row>()
-  for line in lines[1..lines.find("") else lines.size] {
-    left = line.first_bytes(column)
-    if not left.is_blank() {
-      rows.push(Row { words: left.words().map(word => Text(word)), leads: [] })
-    }
-
-    rows[rows.size - 1].leads.push(line[left.size..])
-  }
-
-  rows
-}
-
 // The leads are what's known to fit, or else a lot, or else any crushing and what's left to try.
 fn check_leads(game: Game, call: Call, lines: [Text]) {
   (fitting, untried) = (sources(game, call, :fits), sources(game, call, :unknown))
@@ -291,10 +257,10 @@ fn expected_places(label: Str, found: [Source]) -> Text {
 }
 
 // Returns the calls on the week's page and on ring's list, each with its row.
-fn listed_calls(game: Game) -> List<(Call, Row)> {
+fn listed_calls(game: Game) -> List<(Call, CallRow)> {
   calls = game.town.calls() + game.town.callbacks(game.week)
   rows = call_rows(overview(game)) + call_rows(callbacks(game))
-  expect rows.map(row => row.words[0]) == calls.map(call => "{call.request.number}")
+  expect rows.map(row => row.number) == calls.map(call => "{call.request.number}")
   List.filled_by(calls.size, at => (calls[at], rows[at]))
 }
 
@@ -305,14 +271,13 @@ test "the page shows every call, from its own car and with true leads" (seed: u3
     expect rows.size == game.town.cars.count(car => car.request is not none)
     for car in game.town.cars {
       request = car.request else continue
-      row = rows.first_where(row => row.words[0] == "{request.number}")
+      row = rows.first_where(row => row.number == "{request.number}")
         else panic("the call is listed")
-      words = row.words
-      expect car.owner.ends_with(" {words[1]}") and words[5] == request.kind.name
-      expect words[2..5].join(" ") == car_name(game, car.model, car.year)
+      expect car.owner.ends_with(" {row.surname}") and row.wants == request.kind.name
+      expect row.car == car_name(game, car.model, car.year)
 
       weeks = request.last_week - game.week
-      expect words[7..].join(" ") == if weeks == 0 { "no" } else { "{weeks} wk" }
+      expect row.waits == if weeks == 0 { "no" } else { "{weeks} wk" }
       check_leads(game, Call { car, request }, row.leads)
     }
   }
@@ -415,7 +380,7 @@ test "a call's offer is for a whole part, and is marked down to what a sale woul
   for game in snapshots(seed) + rebuilds(seed) {
     rows = call_rows(overview(game))
     for at, call in game.town.calls() {
-      (offer, markdown) = (rows[at].words[6], rows[at].leads[0].cut_text(" for ").1)
+      (offer, markdown) = (rows[at].offer, rows[at].leads[0].cut_text(" for ").1)
       expect offer == dollars(rate_for(call))
 
       var after = copy game

@@ -2,6 +2,7 @@ import random
 import ./game { with_gift }
 import ./testing/dialogue { continue_with, converse, set_up }
 import ./testing/fixtures { plant_named, with_rebuilt_nose, with_zondas_on }
+import ./testing/pages { single_spaced }
 import ./testing/random_play { random_line }
 
 test "a first week in town 7" {
@@ -220,7 +221,7 @@ test "town MODEL lists that model's owners, and no others" {
   zonda = model_named(game, "zonda")
   page = reply(edit game, "town zonda")
   expect page.starts_with("Corvane Zonda: 43 cars in town\n")
-  words = page.words().list().join(" ")
+  words = single_spaced(page)
   expect game.town.cars.all(car => car.model != zonda or words.contains(car.owner))
 }
 
