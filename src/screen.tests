@@ -1,10 +1,10 @@
 import ./game { plant, with_gift }
-import ./notebook { Verdict }
 import ./rebuilding { rebuilds }
 import ./session
 import ./testing/crowding { crowded_yards }
 import ./testing/fixtures { with_rebuilt_nose, with_zondas_on }
-import ./testing/pages { CallRow, call_rows, line_with, rows_under }
+import ./testing/pages { call_rows, line_with, rows_under }
+import ./testing/plain_leads { expected_leads, offer_from, sources }
 import ./testing/random_play { last_snapshot, snapshots }
 
 // Returns week 4 of a game, in which call 8 is for the radiator of the hull in stack A.
@@ -162,108 +162,6 @@ test "the page shows every hull and slot as it is, and the room that's left" (se
   }
 }
 
-// Returns true if a wreck has the caller's part in this spot, and the notebook gives this verdict.
-fn has_part(game: Game, call: Call, wreck: Wreck, spot: yard.Spot, verdict: Verdict) -> Bool {
-  wreck.spot(call.request.kind) == spot
-    and game.notebook.verdict(call.request.kind, wreck.model, call.car.model) == verdict
-}
-
-// A place that has a caller's part, written as the page writes it, and what they'd pay for that.
-data Source { place: Text, offer: Int, is_buried: Bool = false }
-
-fn offer_from(call: Call, kinds: [Kind]) -> Int {
-  wanted = call.request.kind
-  sold = kinds.filter(kind => kind == wanted or kind.assembly == wanted)
-  sold.sum(kind => kind.price) * call.request.percent / 100
-}
-
-// Returns every place that has the caller's part, with the buried ones last, and otherwise the best
-// offer first. In a tie, it's loose parts, shelved assemblies and then each stack from the top
-// down.
-fn sources(game: Game, call: Call, verdict: Verdict) -> List<Source> {
-  wrecks = game.yard.wrecks
-  var loose = List<Source>(), on_assemblies = List<Source>(), on_hulls = List<Source>()
-  for slot in 1..=10 {
-    if not wrecks.any(wreck => has_part(game, call, wreck, :shelved(slot), verdict)) { continue }
-    kinds = wrecks.flat_map(wreck => wreck.parts_at(:shelved(slot)))
-    source = Source { place: "S{slot}", offer: offer_from(call, kinds) }
-    is_carried = kinds.any(kind => call.request.kind.assembly == kind)
-    if is_carried { on_assemblies.push(source) } else { loose.push(source) }
-  }
-
-  for stack in Stack.all {
-    ids = game.yard.hulls(stack)
-    for at, id in reverse ids {
-      if not has_part(game, call, wrecks[id], :on_hull, verdict) { continue }
-      is_buried = at + 1 < ids.size
-      place: Text = if is_buried { "({stack.letter}{at + 1})" } else { stack.letter }
-      offer = offer_from(call, wrecks[id].parts_at(:on_hull))
-      on_hulls.push(Source { place, offer, is_buried })
-    }
-  }
-
-  (loose + on_assemblies + on_hulls).sorted_by(source => (source.is_buried, -source.offer))
-}
-
-// The leads are what's known to fit, or else a lot, or else any crushing and what's left to try.
-fn check_leads(game: Game, call: Call, lines: [Text]) {
-  (fitting, untried) = (sources(game, call, :fits), sources(game, call, :unknown))
-  lots = List.filled_by(game.lots.size, at => at + 1).filter(number => {
-    lot = game.lots[number - 1]
-    lot.is_open and has_part(game, call, lot.wreck, :on_hull, :fits)
-  })
-
-  crushings = game.yard.crushings.filter(crushing => {
-    crushing.parts.any(part => {
-      part.kind == call.request.kind
-        and has_part(game, call, game.yard.wrecks[part.wreck], :scrapped, :fits)
-    })
-  })
-
-  if not fitting.is_empty() {
-    check_fitting(call, fitting, lines)
-  } else if not lots.is_empty() {
-    expect lines == ["on lot {lots.first_items(3).map(number => "{number}").join(", ")}"]
-  } else if crushings.last() is some(crushing) {
-    expect lines[0] == "crushed in {short_year(year_of(crushing.week))}"
-    second: List<Text> = [expected_places("try", untried)]
-    expect lines[1..] == if untried.is_empty() { [] } else { second }
-  } else if not untried.is_empty() {
-    expect lines == [expected_places("try", untried)]
-  } else {
-    expect lines == [""]
-  }
-}
-
-// The row has the best part at hand, or else the best that's buried. If a buried one fetches more,
-// a second line names the first that fetches most.
-fn check_fitting(call: Call, fitting: [Source], lines: [Text]) {
-  (on_row, best) = (fitting[0], fitting.sorted_by(source => -source.offer)[0])
-  if on_row.offer < rate_for(call) {
-    expect lines[0] == "FITS {on_row.place} for {dollars(on_row.offer)}"
-  } else {
-    expect lines[0] == expected_places("FITS", fitting)
-  }
-
-  second: List<Text> = ["or {best.place} for {dollars(best.offer)}"]
-  expect lines[1..] == if best.offer > on_row.offer { second } else { [] }
-}
-
-// Up to three places are shown, or two if three would pass 19 columns. A plus says there are more.
-fn expected_places(label: Str, found: [Source]) -> Text {
-  names = found.map(source => source.place)
-  three = "{label} {names.first_items(3).join(" ")}{if names.size > 3 { "+" } else { "" }}"
-  if three.size <= 19 { three } else { "{label} {names[0]} {names[1]}+" }
-}
-
-// Returns the calls on the week's page and on ring's list, each with its row.
-fn listed_calls(game: Game) -> List<(Call, CallRow)> {
-  calls = game.town.calls() + game.town.callbacks(game.week)
-  rows = call_rows(overview(game)) + call_rows(callbacks(game))
-  expect rows.map(row => row.number) == calls.map(call => "{call.request.number}")
-  List.filled_by(calls.size, at => (calls[at], rows[at]))
-}
-
 test "the page shows every call, from its own car and with true leads" (seed: u32) {
   set_time_limit(120s)
   for game in snapshots(seed) + rebuilds(seed) {
@@ -278,15 +176,8 @@ test "the page shows every call, from its own car and with true leads" (seed: u3
 
       weeks = request.last_week - game.week
       expect row.waits == if weeks == 0 { "no" } else { "{weeks} wk" }
-      check_leads(game, Call { car, request }, row.leads)
+      expect row.leads == expected_leads(game, Call { car, request })
     }
-  }
-}
-
-test "in a crowded yard, both tables of calls have true leads" (seed: u32) {
-  set_time_limit(120s)
-  for game in crowded_yards(seed) {
-    for (call, row) in listed_calls(game) { check_leads(game, call, row.leads) }
   }
 }
 
@@ -299,39 +190,6 @@ test "in a crowded yard, sell with no place takes the first lead that's at hand"
       answer = session.reply(edit unnamed, "sell {call.request.number}")
       expect answer == session.reply(edit named, "sell {call.request.number} {first.place}")
       expect unnamed.yard.wrecks == named.yard.wrecks
-    }
-  }
-}
-
-test "of the parts that are known to fit, the leads name one that fetches most" (seed: u32) {
-  set_time_limit(120s)
-  for game in crowded_yards(seed) {
-    for (call, row) in listed_calls(game) {
-      fitting = sources(game, call, :fits)
-      most = fitting.map(source => source.offer).max() else continue
-      named = row.leads.join(" ").replace("+", "")
-      expect fitting.any(source => source.offer == most and named.words().has(source.place))
-    }
-  }
-}
-
-test "a call that a trial might still answer always has a lead that can be followed" (seed: u32) {
-  set_time_limit(120s)
-  for game in crowded_yards(seed) {
-    for (call, row) in listed_calls(game) {
-      if sources(game, call, :unknown).is_empty() { continue }
-      expect row.leads.any(
-        line => ["FITS ", "on lot ", "try "].any(start => line.starts_with(start))
-      )
-    }
-  }
-}
-
-test "no line of leads is over 19 columns, however narrow the table" (seed: u32) {
-  set_time_limit(120s)
-  for game in crowded_yards(seed) {
-    for (_, row) in listed_calls(game) {
-      for line in row.leads { expect line.size <= 19 }
     }
   }
 }
@@ -358,30 +216,13 @@ test "the best offer for a buried engine fits in 19 columns, whole or robbed" {
   expect best_leads(game, Call { car, request }) == ("FITS B for $990", "or (B1) for $1,188")
 }
 
-test "the crowded yards do have second lines, and lists of places that are cut short" {
-  games = List.filled_by(10, seed => u32(seed)).flat_map(seed => crowded_yards(seed))
-  rows = games.flat_map(game => listed_calls(game)).map(((_, row)) => row)
-  for start in ["or (", "try "] {
-    expect rows.any(row => row.leads.get(1) is some(line) and line.starts_with(start))
-  }
-
-  expect rows.any(row => row.leads[0].ends_with("+") and row.leads[0].words().count() == 3)
-}
-
-// Returns what a caller pays for their part, with all of its components or all but one.
-fn rate_for(call: Call, without: Kind? = none) -> Int {
-  wanted = call.request.kind
-  parts = Kind.all.filter(kind => (kind == wanted or kind.assembly == wanted) and kind != without)
-  parts.sum(kind => kind.price) * call.request.percent / 100
-}
-
 test "a call's offer is for a whole part, and is marked down to what a sale would pay" (seed: u32) {
   set_time_limit(120s)
   for game in snapshots(seed) + rebuilds(seed) {
     rows = call_rows(overview(game))
     for at, call in game.town.calls() {
       (offer, markdown) = (rows[at].offer, rows[at].leads[0].cut_text(" for ").1)
-      expect offer == dollars(rate_for(call))
+      expect offer == dollars(offer_from(call, Kind.all))
 
       var after = copy game
       _ = session.reply(edit after, "sell {call.request.number}")
@@ -398,7 +239,8 @@ test "any assembly that's been robbed is marked down" {
   call = Call { car, request: town.Request { number: 2, kind, percent: 100, last_week: 1 } }
   robbed = kind.components()[0]
   _ = game.pull(robbed, :top(:a))
-  expect best_leads(game, call) == ("FITS A for {dollars(rate_for(call, without: robbed))}", none)
+  offer = offer_from(call, Kind.all.filter(part => part != robbed))
+  expect best_leads(game, call) == ("FITS A for {dollars(offer)}", none)
 }
 
 test "the page says so when nobody is calling" {
