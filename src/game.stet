@@ -1,4 +1,6 @@
 // One game: the player's cash and hours, and every move that spends them.
+part proofs/game
+
 import random { Rng }
 import ./auction { Hammer, Lot }
 import ./calendar { final_week }
@@ -239,19 +241,6 @@ fn Game.pay_rent(edit self) {
   @rent_paid += rent
 }
 
-// Quitting in the last week leaves exactly the cash that seeing the lease out would. Only the
-// prover uses this.
-pub fn quitting_gains_nothing(game: Game) -> Bool {
-  proved require game.stage is :trading and game.week == 60
-
-  claim result
-
-  var quitter = copy game, stayer = copy game
-  quitter.retire()
-  stayer.end_week()
-  quitter.cash == stayer.cash
-}
-
 fn Game.close(edit self, stage: Stage) {
   claim @cash >= old @cash and @hours == 0 and @stage == stage and @yard.is_bare()
 
@@ -405,20 +394,6 @@ pub fn Game.bolt(edit self, kind: Kind, place: Place, slot: Slot) -> Part {
   proof fitting_a_spare(@catalog, was.yard, @yard, part, slot)
   @hours -= hours
   part
-}
-
-proof fn fitting_a_spare(catalog: Catalog, was: Yard, now: Yard, part: Part, slot: Slot) {
-  require assemblies_fit(catalog, was), now.has_moved(was, [part], :shelved(slot))
-  require every id, wreck in was.wrecks { now.wrecks[id].model == wreck.model }
-  require part.wreck < was.wrecks.size
-    and part.kind.assembly is some(outer)
-    and every host in was.wrecks {
-      if host.spot(outer) == :shelved(slot) {
-        catalog.shares(part.kind, was.wrecks[part.wreck].model, host.model)
-      }
-    }
-
-  claim assemblies_fit(catalog, now)
 }
 
 // Emptying a slot of the shelf takes no time.

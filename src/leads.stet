@@ -3,8 +3,9 @@ import ./catalog { ModelId }
 import ./game { Game, price_for, worth_to }
 import ./notebook { Verdict }
 import ./parts { Kind }
+import ./proofs/lists { filtering_twice }
 import ./town { Call }
-import ./yard { Place, Slot, Spot, Stack, WreckId, Yard, filtering_twice, kinds_of, shelf_size }
+import ./yard { Place, Slot, Spot, Stack, WreckId, Yard, kinds_of, shelf_size }
 
 // A hull, or a slot of the shelf that has something in it, and the wreck that it's named after.
 pub data Holding { place: Place, wreck: WreckId, spot: Spot, is_buried: Bool }

@@ -1,4 +1,6 @@
 // Divides the money from one deal among the wrecks that its parts came from.
+part proofs/shares
+
 import ./parts { Kind }
 import ./yard { Part, WreckId }
 
@@ -70,29 +72,4 @@ pub fn credit_to(id: WreckId, shares: [Share]) -> Int {
   claim result == total_for(id, shares)
 
   shares.sum(share => if share.wreck == id { share.amount } else { 0 })
-}
-
-// Adding up a deal's shares wreck by wreck counts each of them once.
-pub proof fn shared_once(shares: [Share], count: Int) {
-  require every share in shares { share.wreck < count }
-  claim range_list(0, count).sum(id => total_for(id, shares)) == shares.sum(share => share.amount)
-
-  prove every share in shares {
-    share.amount == range_list(0, count).sum(id => if share.wreck == id { share.amount } else { 0 })
-  } by {
-    one_of_range(share.wreck, share.amount, count)
-  }
-
-  sum_by_rows_or_columns(
-    range_list(0, count),
-    shares,
-    (id, share) => if share.wreck == id { share.amount } else { 0 },
-    id => total_for(id, shares),
-    share => share.amount,
-  )
-}
-
-proof fn one_of_range(wreck: Int, amount: Int, count: Int) {
-  claim range_list(0, count).sum(id => if wreck == id { amount } else { 0 })
-    == if 0 <= wreck < count { amount } else { 0 }
 }

@@ -3,6 +3,7 @@ part proofs/yard
 
 import ./catalog { ModelId }
 import ./parts { Kind, kind_count }
+import ./proofs/lists { filtering_twice }
 import ./shares { Share, accounts_for, credit_to, shared_once, split, total_for }
 import ./town { Fate }
 
@@ -666,38 +667,4 @@ pub fn Yard.scrap_takings(self, id: WreckId) -> Int {
   claim result == @crushings.sum(crushing => total_for(id, crushing.shares))
 
   @crushings.sum(crushing => credit_to(id, crushing.shares))
-}
-
-// Between them, the wrecks' takings are all that customers and the crusher have paid, and no more.
-pub proof fn every_dollar_is_credited_once(yard: Yard) {
-  spec ids = range_list(0, yard.wrecks.size)
-  claim ids.sum(id => yard.sales.sum(sale => total_for(id, sale.shares)))
-    == yard.sales.sum(sale => sale.price)
-  claim ids.sum(id => yard.crushings.sum(crushing => total_for(id, crushing.shares)))
-    == yard.crushings.sum(crushing => crushing.price)
-
-  prove every sale in yard.sales { sale.price == ids.sum(id => total_for(id, sale.shares)) } by {
-    shared_once(sale.shares, yard.wrecks.size)
-  }
-
-  sum_by_rows_or_columns(
-    ids,
-    yard.sales,
-    (id, sale) => total_for(id, sale.shares),
-    id => yard.sales.sum(sale => total_for(id, sale.shares)),
-    sale => sale.price,
-  )
-
-  // Scrap goes the same way: first each deal by itself, and then the two sums change places.
-  prove every crushing in yard.crushings {
-    crushing.price == ids.sum(id => total_for(id, crushing.shares))
-  }
-
-  sum_by_rows_or_columns(
-    ids,
-    yard.crushings,
-    (id, crushing) => total_for(id, crushing.shares),
-    id => yard.crushings.sum(crushing => total_for(id, crushing.shares)),
-    crushing => crushing.price,
-  )
 }

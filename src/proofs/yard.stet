@@ -1,4 +1,4 @@
-// Lemmas for the yard's claims.
+// Lemmas for the yard's claims, and a rule about its books as a whole.
 part of yard
 
 // The slots stay in pieces when a part leaves with its components, for an empty slot or for good.
@@ -75,12 +75,36 @@ proof fn bolting_on(was: [Wreck], now: [Wreck], part: Part, slot: Slot) {
   }
 }
 
-pub proof fn filtering_twice(
-  kinds: [Kind],
-  first: fn(Kind) -> Bool,
-  second: fn(Kind) -> Bool,
-  both: fn(Kind) -> Bool,
-) {
-  require every kind in kinds { both(kind) == (first(kind) and second(kind)) }
-  claim kinds.filter(first).filter(second) == kinds.filter(both)
+// Between them, the wrecks' takings are all that customers and the crusher have paid, and no more.
+pub proof fn every_dollar_is_credited_once(yard: Yard) {
+  spec ids = range_list(0, yard.wrecks.size)
+  claim ids.sum(id => yard.sales.sum(sale => total_for(id, sale.shares)))
+    == yard.sales.sum(sale => sale.price)
+  claim ids.sum(id => yard.crushings.sum(crushing => total_for(id, crushing.shares)))
+    == yard.crushings.sum(crushing => crushing.price)
+
+  prove every sale in yard.sales { sale.price == ids.sum(id => total_for(id, sale.shares)) } by {
+    shared_once(sale.shares, yard.wrecks.size)
+  }
+
+  sum_by_rows_or_columns(
+    ids,
+    yard.sales,
+    (id, sale) => total_for(id, sale.shares),
+    id => yard.sales.sum(sale => total_for(id, sale.shares)),
+    sale => sale.price,
+  )
+
+  // Scrap goes the same way: first each deal by itself, and then the two sums change places.
+  prove every crushing in yard.crushings {
+    crushing.price == ids.sum(id => total_for(id, crushing.shares))
+  }
+
+  sum_by_rows_or_columns(
+    ids,
+    yard.crushings,
+    (id, crushing) => total_for(id, crushing.shares),
+    id => yard.crushings.sum(crushing => total_for(id, crushing.shares)),
+    crushing => crushing.price,
+  )
 }
