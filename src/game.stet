@@ -6,6 +6,7 @@ import ./auction { Hammer, Lot }
 import ./calendar { final_week }
 import ./catalog { Catalog, ModelId }
 import ./notebook { Notebook }
+import ./offers { offer_for, worth_to }
 import ./parts { Kind }
 import ./town { Call, Town, count_of, count_served, has_run_out }
 import ./yard {
@@ -456,20 +457,6 @@ pub fn Game.ring_back(edit self, number: Int) -> Call {
   @town.call(number) else panic("it has just been reopened")
 }
 
-// Returns what a caller pays for these parts. An assembly that's been robbed fetches less.
-pub fn price_for(call: Call, parts: [Kind]) -> Size {
-  parts.sum(kind => kind.price) * call.request.percent / 100
-}
-
-// What a caller pays for the part on a hull or in a slot, with the components there, for claims.
-pub spec fn worth_to(call: Call, yard: Yard, id: Int, spot: Spot) -> Int {
-  wanted = call.request.kind
-  parts = Kind.all.filter(
-    part => (part == wanted or part.assembly == wanted) and yard.has_at(part, id, spot)
-  )
-  parts.sum(part => part.price) * call.request.percent / 100
-}
-
 pub fn hours_to_sell(piece: Piece) -> Size {
   if piece.spot is :on_hull { piece.kind.hours } else { 0 }
 }
@@ -537,7 +524,7 @@ pub fn Game.sell(edit self, number: Int, place: Place) -> Sale {
   }
 
   kinds = kinds_of(piece.parts)
-  sale = @yard.sell(piece.kind, place, call.car.model, price_for(call, kinds), @week)
+  sale = @yard.sell(piece.kind, place, call.car.model, offer_for(call, kinds), @week)
   @town.serve(number, kinds)
   @hours -= hours_to_sell(piece)
   @cash += sale.price

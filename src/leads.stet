@@ -1,11 +1,11 @@
 // Matches the yard's stock with the town's needs, going only by what the notebook knows.
 import ./catalog { ModelId }
-import ./game { Game, price_for, worth_to }
+import ./game { Game }
 import ./notebook { Verdict }
+import ./offers { offer_at, worth_to }
 import ./parts { Kind }
-import ./proofs/lists { filtering_twice }
 import ./town { Call }
-import ./yard { Place, Slot, Spot, Stack, WreckId, Yard, kinds_of, shelf_size }
+import ./yard { Place, Slot, Spot, Stack, WreckId, Yard, shelf_size }
 
 // A hull, or a slot of the shelf that has something in it, and the wreck that it's named after.
 pub data Holding { place: Place, wreck: WreckId, spot: Spot, is_buried: Bool }
@@ -89,6 +89,10 @@ pub spec fn answers(game: Game, call: Call, verdict: Verdict, id: WreckId, spot:
   }
 }
 
+pub fn Holding.offer(self, game: Game, call: Call) -> Int {
+  offer_at(call, game.yard, @wreck, @spot)
+}
+
 // The lead with the lowest rank is the best.
 spec fn Holding.rank(self, game: Game, call: Call) -> (Bool, Int, Bool, Bool) {
   is_loose = @spot is :shelved(_) and not game.yard.has_assembly(call.request.kind, @spot)
@@ -125,7 +129,7 @@ pub fn leads(game: Game, call: Call, verdict: Verdict) -> List<Holding> {
 
   found.sort_by(holding => {
     is_loose = game.yard.is_loose(kind, holding.wreck, holding.spot)
-    (holding.is_buried, -offer_for(game, call, holding), not is_loose, holding.spot is :on_hull)
+    (holding.is_buried, -holding.offer(game, call), not is_loose, holding.spot is :on_hull)
   })
 
   found
@@ -167,24 +171,8 @@ pub fn better_buried(game: Game, call: Call) -> Holding? {
 
   fitting = leads(game, call, :fits)
   first = try fitting.first()
-  best = try fitting.max_by(lead => offer_for(game, call, lead))
-  if offer_for(game, call, best) > offer_for(game, call, first) { best } else { none }
-}
-
-// Returns what the caller would pay for the part that's here, with the components that are on it.
-pub fn offer_for(game: Game, call: Call, holding: Holding) -> Int {
-  claim result == worth_to(call, game.yard, holding.wreck, holding.spot)
-
-  parts = kinds_of(game.yard.parts_at(holding.wreck, holding.spot))
-  spec wanted = call.request.kind
-  proof filtering_twice(
-    Kind.all,
-    part => game.yard.has_at(part, holding.wreck, holding.spot),
-    part => wanted.includes(part),
-    part => (part == wanted or part.assembly == wanted)
-      and game.yard.has_at(part, holding.wreck, holding.spot),
-  )
-  price_for(call, parts.filter(part => call.request.kind.includes(part)))
+  best = try fitting.max_by(lead => lead.offer(game, call))
+  if best.offer(game, call) > first.offer(game, call) { best } else { none }
 }
 
 // Returns the numbers of the unsold lots that are known to have what a caller wants.

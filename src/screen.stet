@@ -1,8 +1,9 @@
 // The week's main page: the phone, the auction, the stacks and the shelf.
 import ./calendar { date_of, final_week, year_of }
 import ./catalog { ModelId }
-import ./game { Game, price_for, rent }
+import ./game { Game, rent }
 import ./leads { Holding, cars_in_town, cousins_in_town, holdings, last_crushed }
+import ./offers { full_offer }
 import ./parts { Kind }
 import ./town { Call }
 import ./wording { banner, car_name, columns, dollars, paragraph, piece_name, short_year }
@@ -60,17 +61,11 @@ fn call_table(game: Game, calls: [Call]) -> Text {
   columns(rows, "rlllr")
 }
 
-pub fn full_offer(call: Call) -> Int {
-  price_for(call, [call.request.kind] + call.request.kind.components())
-}
-
 // Returns the leads for a call's row, and any for a second line.
 fn best_leads(game: Game, call: Call) -> (Text, Text?) {
   fitting = leads.leads(game, call, :fits)
   if fitting.first() is some(best) {
-    if leads.offer_for(game, call, best) == full_offer(call) {
-      return (listing("FITS", fitting), none)
-    }
+    if best.offer(game, call) == full_offer(call) { return (listing("FITS", fitting), none) }
 
     better = leads.better_buried(game, call).map(buried => "or {priced(game, call, buried)}")
     return ("FITS {priced(game, call, best)}", better)
@@ -85,7 +80,7 @@ fn best_leads(game: Game, call: Call) -> (Text, Text?) {
 }
 
 fn priced(game: Game, call: Call, lead: Holding) -> Text {
-  "{place_name(lead)} for {dollars(leads.offer_for(game, call, lead))}"
+  "{place_name(lead)} for {dollars(lead.offer(game, call))}"
 }
 
 // Lists up to three places, or two if three won't fit.

@@ -6,6 +6,7 @@ import ./commands { Command }
 import ./game as rules { Game, Trial }
 import ./leads
 import ./newspaper
+import ./offers { full_offer, worth_to }
 import ./parts { Kind }
 import ./reports
 import ./screen
@@ -144,9 +145,9 @@ spec fn can_sell(game: Game, call: Call, place: Place) -> Bool {
       is :fits
 }
 
-spec fn offer_at(game: Game, call: Call, place: Place) -> Int {
+spec fn worth_at(game: Game, call: Call, place: Place) -> Int {
   if game.yard.reach(call.request.kind, place) returns piece {
-    rules.worth_to(call, game.yard, piece.wreck, piece.spot)
+    worth_to(call, game.yard, piece.wreck, piece.spot)
   } else {
     0
   }
@@ -158,7 +159,7 @@ proof fn offers_as_listed(game: Game, call: Call) {
     if game.yard.uncovered(place) returns (id, spot) {
       can_sell(game, call, place) == leads.answers(game, call, :fits, id, spot)
         and if can_sell(game, call, place) {
-          offer_at(game, call, place) == rules.worth_to(call, game.yard, id, spot)
+          worth_at(game, call, place) == worth_to(call, game.yard, id, spot)
         }
     }
   }
@@ -176,8 +177,8 @@ fn best_place(game: Game, number: Int) -> Place {
     if game.town.call(number) is some(call) and can_sell(game, call, other) {
       succeeds
         and can_sell(game, call, result)
-        and (offer_at(game, call, result), result is :shelf(_))
-          >= (offer_at(game, call, other), other is :shelf(_))
+        and (worth_at(game, call, result), result is :shelf(_))
+          >= (worth_at(game, call, other), other is :shelf(_))
     }
   }
 
@@ -306,7 +307,7 @@ fn sell(edit game: Game, number: Int, place: Place) -> Text {
 
 fn ring(edit game: Game, number: Int) -> Text {
   call = game.ring_back(number)
-  (part, offer) = (call.request.kind.name, dollars(screen.full_offer(call)))
+  (part, offer) = (call.request.kind.name, dollars(full_offer(call)))
   paragraph("{call.car.owner} still needs the {part}, and offers {offer} this week.")
 }
 
