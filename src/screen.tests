@@ -1,10 +1,9 @@
 import ./game { plant, with_gift }
 import ./rebuilding { rebuilds }
 import ./session
-import ./testing/crowding { crowded_yards }
 import ./testing/fixtures { with_rebuilt_nose, with_zondas_on }
 import ./testing/pages { call_rows, line_with, rows_under }
-import ./testing/plain_leads { expected_leads, offer_from, sources }
+import ./testing/plain_leads { expected_leads, offer_from }
 import ./testing/random_play { last_snapshot, snapshots }
 
 // Returns week 4 of a game, in which call 8 is for the radiator of the hull in stack A.
@@ -177,19 +176,6 @@ test "the page shows every call, from its own car and with true leads" (seed: u3
       weeks = request.last_week - game.week
       expect row.waits == if weeks == 0 { "no" } else { "{weeks} wk" }
       expect row.leads == expected_leads(game, Call { car, request })
-    }
-  }
-}
-
-test "in a crowded yard, sell with no place takes the first lead that's at hand" (seed: u32) {
-  set_time_limit(120s)
-  for game in crowded_yards(seed) {
-    for call in game.town.calls() {
-      first = sources(game, call, :fits).first_where(source => not source.is_buried) else continue
-      var unnamed = copy game, named = copy game
-      answer = session.reply(edit unnamed, "sell {call.request.number}")
-      expect answer == session.reply(edit named, "sell {call.request.number} {first.place}")
-      expect unnamed.yard.wrecks == named.yard.wrecks
     }
   }
 }

@@ -2,21 +2,22 @@
 import ./books
 import ./calendar { final_year, opening_year }
 import ./catalog { ModelId }
+import ./choices
 import ./commands { Command }
 import ./game as rules { Game, Trial }
-import ./leads
 import ./newspaper
-import ./offers { full_offer, worth_to }
+import ./offers { full_offer }
 import ./parts { Kind }
 import ./reports
 import ./screen
-import ./town { Call }
 import ./wording { banner, car_name, dollars, in_prose, paragraph, piece_name }
-import ./yard { Place, Slot, Stack, WreckId, shelf_size, stack_height }
+import ./yard { Place, Slot, Stack, WreckId, stack_height }
 
 const help: [u8] = embed "help.txt"
 
-type Refusal = no_such_model | nothing_fits(call: Int) | no_spare(Kind) | yard_full
+type NoSuchModel {}
+
+const no_such_model = "Nobody has heard of that model. Type town for the list."
 
 pub fn welcome(game: Game, seed: u32) -> Text {
   story = "It's {opening_year}, and you hold the lease on a cramped scrapyard until the end of {final_year}."
@@ -42,7 +43,8 @@ pub fn reply(edit game: Game, line: Str) -> Text {
   command = commands.parse(line) catch mistake { return paragraph("{mistake}") }
   perform(edit game, command else return "") catch refusal {
     paragraph(match refusal {
-      Refusal(reason) => explain(reason)
+      NoSuchModel(_) => no_such_model
+      choices.Refusal(reason) => explain_choice(reason)
       yard.Refusal(reason) => explain_yard(reason)
       rules.Refusal(reason) => explain_game(game, reason)
     })
@@ -75,7 +77,7 @@ fn perform(edit game: Game, command: Command) -> Text {
       game.retire()
       return "\n" + books.reckoning(game)
     }
-    :bid(lot, amount, stack) => bid(edit game, lot, amount, stack else spare_stack(game))
+    :bid(lot, amount, stack) => bid(edit game, lot, amount, stack else choices.stack_for_bid(game))
     :move(from, to) => {
       id = game.restack(from, to)
       paragraph("The crane swings the {wreck_name(game, id)} onto stack {to.letter}.")
@@ -85,9 +87,9 @@ fn perform(edit game: Game, command: Command) -> Text {
       paragraph("The {piece_name(game.yard.reach(kind, slot).parts)} goes on the shelf, at {slot}.")
     }
     :bolt(kind, place, slot) =>
-      bolt(edit game, kind, place else spare_place(game, kind, slot), slot)
+      bolt(edit game, kind, place else choices.place_for_bolt(game, kind, slot), slot)
     :crush(place) => crush(edit game, place)
-    :sell(number, place) => sell(edit game, number, place else best_place(game, number))
+    :sell(number, place) => sell(edit game, number, place else choices.place_for_sale(game, number))
     :ring(number) => ring(edit game, number)
     :try_on_caller(number, place) => {
       trial = game.try_on_caller(number, place)
@@ -113,7 +115,7 @@ fn perform(edit game: Game, command: Command) -> Text {
 }
 
 fn model_named(game: Game, name: Str) -> ModelId {
-  reports.find_model(game, name) else fail Refusal.no_such_model
+  reports.find_model(game, name) else fail NoSuchModel {}
 }
 
 fn notes_on(game: Game, topic: Str) -> Text {
@@ -123,144 +125,6 @@ fn notes_on(game: Game, topic: Str) -> Text {
 
 fn wreck_name(game: Game, id: WreckId) -> Text {
   car_name(game, game.yard.wrecks[id].model, game.yard.wrecks[id].year)
-}
-
-// Chooses the lowest stack, but avoids burying what a caller is waiting for.
-fn spare_stack(game: Game) -> Stack {
-  claim if succeeds { game.yard.has_room(result) }
-  claim succeeds == Stack.all.any(stack => game.yard.has_room(stack))
-
-  fitting = game.town.calls().flat_map(call => leads.leads(game, call, :fits))
-  wanted = fitting.filter(lead => lead.spot is :on_hull).map(lead => lead.wreck)
-  with_room = Stack.all.filter(stack => game.yard.has_room(stack))
-  with_room.min_by(stack => {
-    hulls = game.yard.hulls(stack)
-    (hulls.any(id => wanted.has(id)), hulls.size)
-  }) else fail Refusal.yard_full
-}
-
-spec fn can_sell(game: Game, call: Call, place: Place) -> Bool {
-  game.yard.reach(call.request.kind, place) returns piece
-    and game.notebook.verdict(piece.kind, game.yard.wrecks[piece.wreck].model, call.car.model)
-      is :fits
-}
-
-spec fn worth_at(game: Game, call: Call, place: Place) -> Int {
-  if game.yard.reach(call.request.kind, place) returns piece {
-    worth_to(call, game.yard, piece.wreck, piece.spot)
-  } else {
-    0
-  }
-}
-
-// A bolted component isn't of the wreck that its slot is listed under, but the offer is the same.
-proof fn offers_as_listed(game: Game, call: Call) {
-  claim every place: Place {
-    if game.yard.uncovered(place) returns (id, spot) {
-      can_sell(game, call, place) == leads.answers(game, call, :fits, id, spot)
-        and if can_sell(game, call, place) {
-          worth_at(game, call, place) == worth_to(call, game.yard, id, spot)
-        }
-    }
-  }
-}
-
-// Returns true if selling from this place would take the caller's part off a shelved assembly.
-spec fn would_rob(game: Game, call: Call, place: Place) -> Bool {
-  place is :shelf(slot) and game.yard.has_assembly(call.request.kind, :shelved(slot))
-}
-
-fn best_place(game: Game, number: Int) -> Place {
-  // If any uncovered part is known to fit, it picks one. No other fetches more, and the shelf wins
-  // a tie.
-  claim every other: Place {
-    if game.town.call(number) is some(call) and can_sell(game, call, other) {
-      succeeds
-        and can_sell(game, call, result)
-        and (worth_at(game, call, result), result is :shelf(_))
-          >= (worth_at(game, call, other), other is :shelf(_))
-    }
-  }
-
-  // It never robs a shelved assembly while a loose part is known to fit.
-  claim every slot: Slot {
-    if game.town.call(number) is some(call)
-        and can_sell(game, call, :shelf(slot))
-        and not would_rob(game, call, :shelf(slot)) {
-      succeeds and not would_rob(game, call, result)
-    }
-  }
-
-  call = game.call(number)
-  proof offers_as_listed(game, call)
-  fitting = leads.leads(game, call, :fits)
-  first = fitting.first() else fail Refusal.nothing_fits(call: number)
-
-  // A component fetches the same wherever it is, so a loose one would have come first.
-  spec kind = call.request.kind
-  prove every lead in fitting { game.yard.has_at(kind, lead.wreck, lead.spot) }
-  prove every lead in fitting {
-    if lead.spot is :shelved(_)
-        and not lead.is_buried
-        and game.yard.has_assembly(kind, first.spot) {
-      game.yard.has_assembly(kind, lead.spot)
-    }
-  }
-
-  prove every slot: Slot {
-    if can_sell(game, call, :shelf(slot)) {
-      any lead in fitting { lead.spot == :shelved(slot) and not lead.is_buried }
-    }
-  }
-
-  first.place
-}
-
-// Returns true if the place has a part that's known to fit the assembly, and isn't on another.
-spec fn is_spare(game: Game, kind: Kind, place: Place, slot: Slot) -> Bool {
-  game.yard.assembly_without(kind, slot) returns assembly
-    and game.yard.reach(kind, place) returns piece
-    and (place is not :shelf(_) or not game.yard.has_assembly(kind, piece.spot))
-    and game.notebook.verdict(
-      kind,
-      game.yard.wrecks[piece.wreck].model,
-      game.yard.wrecks[assembly.wreck].model,
-    ) is :fits
-}
-
-// The shelf comes first, from S1, and then the stacks from A.
-spec fn search_order(place: Place) -> Int {
-  match place {
-    :shelf(slot) => slot
-    :top(stack) | :level(stack, _) => 11 + Int(stack)
-  }
-}
-
-fn spare_place(game: Game, kind: Kind, slot: Slot) -> Place {
-  // It never robs a shelved assembly, and if there are any spares, it picks the first.
-  claim if succeeds { is_spare(game, kind, result, slot) }
-  claim every other: Place {
-    if is_spare(game, kind, other, slot) {
-      succeeds and search_order(result) <= search_order(other)
-    }
-  }
-
-  host = game.yard.wrecks[game.yard.assembly_without(kind, slot).wreck].model
-  for from in 1..shelf_size + 1 {
-    if has_spare(game, kind, :shelf(from), host) { return :shelf(from) }
-  }
-
-  for stack in Stack.all {
-    if has_spare(game, kind, :top(stack), host) { return :top(stack) }
-  }
-
-  fail Refusal.no_spare(kind)
-}
-
-fn has_spare(game: Game, kind: Kind, place: Place, host: ModelId) -> Bool {
-  piece = game.yard.reach(kind, place) catch _ { return false }
-  (piece.spot is :on_hull or game.yard.is_loose(kind, piece.wreck, piece.spot))
-    and game.notebook.verdict(kind, game.yard.wrecks[piece.wreck].model, host) is :fits
 }
 
 fn bid(edit game: Game, number: Int, amount: Size, stack: Stack) -> Text {
@@ -321,9 +185,8 @@ fn trial_story(game: Game, trial: Trial) -> Text {
   paragraph("It fits! {part} bolts straight onto the {host}. Into the notebook it goes.")
 }
 
-fn explain(reason: Refusal) -> Text {
+fn explain_choice(reason: choices.Refusal) -> Text {
   match reason {
-    :no_such_model => "Nobody has heard of that model. Type town for the list."
     :nothing_fits(call) =>
       "You have nothing that's known to fit. If you have a hunch: try {call} PLACE"
     :no_spare(kind) => "You have no {kind.name} at hand that's known to fit."
@@ -355,7 +218,7 @@ fn explain_game(game: Game, reason: rules.Refusal) -> Text {
     :lot_closed(number) => "Lot {number} has been sold."
     :no_such_call(number) => "Nobody is waiting on call {number}."
     :nobody_to_ring(number) => "There's nobody to ring back on call {number}."
-    :not_launched => explain(:no_such_model)
+    :not_launched => no_such_model
     :first_model(id) => {
       model = game.catalog.models[id]
       "The {model.name} was {model.maker.title}'s first model. Only later manuals list its swaps."
