@@ -1,46 +1,16 @@
 // Matches the yard's stock with the town's needs, going only by what the notebook knows.
+part specs/leads
+
 import ./catalog { ModelId }
 import ./game { Game }
 import ./notebook { Verdict }
-import ./offers { offer_at, worth_to }
+import ./offers { full_offer, offer_at, worth_to }
 import ./parts { Kind }
 import ./town { Call }
 import ./yard { Place, Slot, Spot, Stack, WreckId, Yard, shelf_size }
 
 // A hull, or a slot of the shelf that has something in it, and the wreck that it's named after.
 pub data Holding { place: Place, wreck: WreckId, spot: Spot, is_buried: Bool }
-
-// Returns true if its place leads to it, or else names it but can't be reached because it's buried.
-spec fn Holding.is_in(self, yard: Yard) -> Bool {
-  if @is_buried {
-    not (yard.uncovered(@place) returns _)
-      and @place is :level(stack, level)
-      and yard.hulls(stack).get(level - 1) == @wreck
-      and @spot is :on_hull
-  } else {
-    yard.uncovered(@place) returns (id, spot) and (id, spot) == (@wreck, @spot)
-  }
-}
-
-// Returns true unless something that's uncovered at this place is missing from the list.
-spec fn is_listed(yard: Yard, place: Place, found: [Holding]) -> Bool {
-  if yard.uncovered(place) returns (id, spot) { is_among(id, spot, found) }
-}
-
-spec fn is_among(id: WreckId, spot: Spot, found: [Holding]) -> Bool {
-  any holding in found {
-    holding.wreck == id and holding.spot == spot and not holding.is_buried
-  }
-}
-
-// Returns true if this hull is in the list, buried or not.
-spec fn has_hull(id: WreckId, found: [Holding]) -> Bool {
-  any holding in found { holding.wreck == id and holding.spot is :on_hull }
-}
-
-spec fn has_hulls(ids: [WreckId], found: [Holding]) -> Bool {
-  every id in ids { has_hull(id, found) }
-}
 
 // Lists the shelf, and then each stack from the top down.
 pub fn holdings(game: Game) -> List<Holding> {
@@ -81,22 +51,8 @@ pub fn holdings(game: Game) -> List<Holding> {
   found
 }
 
-// Returns true if a hull or a slot has the part that a caller wants, with this verdict.
-pub spec fn answers(game: Game, call: Call, verdict: Verdict, id: WreckId, spot: Spot) -> Bool {
-  any donor, wreck in game.yard.wrecks {
-    game.yard.is_at(donor, call.request.kind, id, spot)
-      and game.notebook.verdict(call.request.kind, wreck.model, call.car.model) == verdict
-  }
-}
-
 pub fn Holding.offer(self, game: Game, call: Call) -> Int {
   offer_at(call, game.yard, @wreck, @spot)
-}
-
-// The lead with the lowest rank is the best.
-spec fn Holding.rank(self, game: Game, call: Call) -> (Bool, Int, Bool, Bool) {
-  is_loose = @spot is :shelved(_) and not game.yard.has_assembly(call.request.kind, @spot)
-  (@is_buried, -worth_to(call, game.yard, @wreck, @spot), not is_loose, @spot is :on_hull)
 }
 
 // Returns where there's a part of the kind that a caller wants, with this verdict. The best offer
@@ -135,48 +91,61 @@ pub fn leads(game: Game, call: Call, verdict: Verdict) -> List<Holding> {
   found
 }
 
-// Returns true if no part in the yard, buried or not, is known to fit and fetches more than this.
-spec fn Holding.fetches_most(self, game: Game, call: Call) -> Bool {
-  offer = worth_to(call, game.yard, @wreck, @spot)
-  (every slot: Slot {
-    if game.yard.uncovered(:shelf(slot)) returns (id, spot)
-        and answers(game, call, :fits, id, spot) {
-      worth_to(call, game.yard, id, spot) <= offer
+// The leads that a call gets, which are the first of these that applies.
+pub type Advice =
+  | whole(fitting: List<Holding>)                         // The first fetches the full offer.
+  | marked_down(first: Holding, better_buried: Holding?)  // The first that fits fetches less.
+  | on_lots(numbers: List<Int>)
+  | crushed(week: Int, untried: List<Holding>)
+  | to_try(untried: List<Holding>)
+  | nothing
+
+pub fn advice_for(game: Game, call: Call) -> Advice {
+  // If a part in the yard is known to fit, the advice names one that fetches most.
+  claim if call.request.percent >= 0 and not leads(game, call, :fits).is_empty() {
+    match result {
+      :whole(fitting) => fitting.first() is some(first) and first.fetches_most(game, call)
+      :marked_down(first, buried) => (buried else first).fetches_most(game, call)
+      else => false
     }
-  })
-    and every stack: Stack {
-      every id in game.yard.hulls(stack) {
-        if answers(game, call, :fits, id, :on_hull) {
-          worth_to(call, game.yard, id, :on_hull) <= offer
-        }
-      }
-    }
+  }
+
+  fitting = leads(game, call, :fits)
+  if fitting.first() is some(first) {
+    if first.offer(game, call) == full_offer(call) { return :whole(fitting) }
+    return :marked_down(first, better_buried(game, call, fitting))
+  }
+
+  lots = fitting_lots(game, call)
+  if not lots.is_empty() { return :on_lots(lots) }
+  untried = leads(game, call, :unknown)
+  if last_crushed(game, call) is some(week) { return :crushed(week, untried) }
+  if untried.is_empty() { :nothing } else { :to_try(untried) }
 }
 
 // Returns the buried part that's known to fit and fetches most, if that's more than the first lead.
-pub fn better_buried(game: Game, call: Call) -> Holding? {
+fn better_buried(game: Game, call: Call, fitting: [Holding]) -> Holding? {
+  proved require fitting == leads(game, call, :fits)
+
   // Either this or the first lead fetches most.
-  claim if leads(game, call, :fits).first() is some(lead) {
-    (result else lead).fetches_most(game, call)
-  }
+  claim if fitting.first() is some(lead) { (result else lead).fetches_most(game, call) }
 
   claim if result is some(buried) {
     buried.is_buried
       and buried.is_in(game.yard)
       and answers(game, call, :fits, buried.wreck, buried.spot)
-      and leads(game, call, :fits).first() is some(lead)
+      and fitting.first() is some(lead)
       and worth_to(call, game.yard, buried.wreck, buried.spot)
         > worth_to(call, game.yard, lead.wreck, lead.spot)
   }
 
-  fitting = leads(game, call, :fits)
   first = try fitting.first()
   best = try fitting.max_by(lead => lead.offer(game, call))
   if best.offer(game, call) > first.offer(game, call) { best } else { none }
 }
 
 // Returns the numbers of the unsold lots that are known to have what a caller wants.
-pub fn fitting_lots(game: Game, call: Call) -> List<Int> {
+fn fitting_lots(game: Game, call: Call) -> List<Int> {
   kind = call.request.kind
   var numbers = List<Int>()
   for at, lot in game.lots {
@@ -190,7 +159,7 @@ pub fn fitting_lots(game: Game, call: Call) -> List<Int> {
 }
 
 // Returns the last week in which the player crushed a part that would have answered this call.
-pub fn last_crushed(game: Game, call: Call) -> Int? {
+fn last_crushed(game: Game, call: Call) -> Int? {
   kind = call.request.kind
   game.yard.crushings.last_where(crushing => {
     crushing.parts.any(part => {

@@ -1,7 +1,57 @@
+import ./game { plant }
 import ./screen
 import ./testing/crowding { crowded_yards }
+import ./testing/fixtures { plant_named, with_zondas_on }
 import ./testing/pages { CallRow, call_rows }
 import ./testing/plain_leads { expected_leads, sources }
+
+fn places_of(found: [Holding]) -> Text { found.map(holding => "{holding.place}").join(" ") }
+
+test "the holdings are the shelf, and then each stack from the top down" {
+  var game = with_zondas_on([:b, :b, :a])
+  _ = game.pull(:door, :top(:b))
+  expect places_of(holdings(game)) == "S1 A B B1"
+  expect holdings(game).map(holding => (Int(holding.wreck), holding.is_buried))
+    == [(1, false), (2, false), (1, false), (0, true)]
+}
+
+test "equal leads go from loose parts to shelved assemblies, top hulls and buried ones" {
+  var game = with_zondas_on([:a, :a, :b, :c])
+  _ = game.pull(:door, :top(:b))
+  _ = game.pull(:mirror, :top(:c))
+  call = game.call(2)
+  for_mirror = Call { ..call, request: town.Request { ..call.request, kind: :mirror } }
+  expect places_of(leads(game, for_mirror, :fits)) == "S2 S1 A A1"
+}
+
+test "a part that fits is marked down once it's robbed, and a whole one that's buried is named" {
+  var game = with_zondas_on([:a])
+  call = game.call(2)
+  expect advice_for(game, call) is :whole(fitting) and places_of(fitting) == "A"
+
+  plant(edit game, call.car.model, :a, ruined: [:mirror])
+  expect advice_for(game, call) is :marked_down(first, some(buried))
+    and places_of([first, buried]) == "A A1"
+
+  _ = game.restack(:a, :b)
+  _ = game.pull(:mirror, :top(:a))
+  expect advice_for(game, call) is :marked_down(first, none) and first.place == :top(:a)
+}
+
+test "with nothing that fits, a lot comes first, and then a crushing and what's left to try" {
+  var game = with_zondas_on([:a])
+  call = game.call(2)
+  plant_named(edit game, "wren", [:b])
+  _ = game.crush(:top(:a))
+  expect advice_for(game, call) is :on_lots([3])
+
+  _ = game.bid(3, 0, :a)
+  expect advice_for(game, call) is :crushed(1, untried) and places_of(untried) == "B"
+  expect advice_for(game, game.call(1)) is :to_try(untried) and places_of(untried) == "B"
+
+  _ = game.crush(:top(:b))
+  expect advice_for(game, call) is :crushed(1, []) and advice_for(game, game.call(1)) is :nothing
+}
 
 // Returns the calls on the week's page and on ring's list, each with its row.
 fn listed_calls(game: Game) -> List<(Call, CallRow)> {

@@ -11,6 +11,11 @@ pub fn offer_for(call: Call, parts: [Kind]) -> Size {
 
 // Returns what they pay for their part with all of its components, which is the offer they quote.
 pub fn full_offer(call: Call) -> Int {
+  // No part in any yard fetches more.
+  claim every yard: Yard, id: Int, spot: Spot {
+    if call.request.percent >= 0 { worth_to(call, yard, id, spot) <= result }
+  }
+
   offer_for(call, [call.request.kind] + call.request.kind.components())
 }
 

@@ -2,7 +2,7 @@
 import ./calendar { date_of, final_week, year_of }
 import ./catalog { ModelId }
 import ./game { Game, rent }
-import ./leads { Holding, cars_in_town, cousins_in_town, holdings, last_crushed }
+import ./leads { Holding, advice_for, cars_in_town, cousins_in_town, holdings }
 import ./offers { full_offer }
 import ./parts { Kind }
 import ./town { Call }
@@ -44,7 +44,7 @@ fn call_table(game: Game, calls: [Call]) -> Text {
   var rows: List<List<Text>> = [["CALL", "From", "Car", "Wants", "Offer", "Waits", "Leads"]]
   for call in calls {
     request = call.request
-    (lead, second_lead) = best_leads(game, call)
+    lines = lead_lines(game, call)
     rows.push([
       "{request.number}",
       call.car.owner.cut(' ').1 else panic("an owner has two names"),
@@ -52,32 +52,33 @@ fn call_table(game: Game, calls: [Call]) -> Text {
       request.kind.name,
       dollars(full_offer(call)),
       if request.last_week == game.week { "no" } else { "{request.last_week - game.week} wk" },
-      lead,
+      lines[0],
     ])
 
-    if second_lead is some(line) { rows.push(["", "", "", "", "", "", line]) }
+    if lines.get(1) is some(line) { rows.push(["", "", "", "", "", "", line]) }
   }
 
   columns(rows, "rlllr")
 }
 
-// Returns the leads for a call's row, and any for a second line.
-fn best_leads(game: Game, call: Call) -> (Text, Text?) {
-  fitting = leads.leads(game, call, :fits)
-  if fitting.first() is some(best) {
-    if best.offer(game, call) == full_offer(call) { return (listing("FITS", fitting), none) }
-
-    better = leads.better_buried(game, call).map(buried => "or {priced(game, call, buried)}")
-    return ("FITS {priced(game, call, best)}", better)
+// Returns the leads for a call's row, and then any second line.
+fn lead_lines(game: Game, call: Call) -> List<Text> {
+  match advice_for(game, call) {
+    :whole(fitting) => [listing("FITS", fitting)]
+    :marked_down(first, none) => ["FITS {priced(game, call, first)}"]
+    :marked_down(first, some(buried)) => [
+      "FITS {priced(game, call, first)}",
+      "or {priced(game, call, buried)}",
+    ]
+    :on_lots(numbers) => ["on lot {numbers.first_items(3).map(number => "{number}").join(", ")}"]
+    :crushed(week, []) => [crushed_in(week)]
+    :crushed(week, untried) => [crushed_in(week), listing("try", untried)]
+    :to_try(untried) => [listing("try", untried)]
+    :nothing => [""]
   }
-
-  lots = leads.fitting_lots(game, call).map(number => "{number}")
-  if not lots.is_empty() { return ("on lot {lots.first_items(3).join(", ")}", none) }
-  untried = leads.leads(game, call, :unknown)
-  to_try: Text? = if untried.is_empty() { none } else { listing("try", untried) }
-  week = last_crushed(game, call) else return (to_try else "", none)
-  ("crushed in {short_year(year_of(week))}", to_try)
 }
+
+fn crushed_in(week: Int) -> Text { "crushed in {short_year(year_of(week))}" }
 
 fn priced(game: Game, call: Call, lead: Holding) -> Text {
   "{place_name(lead)} for {dollars(lead.offer(game, call))}"
