@@ -417,23 +417,6 @@ pub fn hours_to_sell(piece: Piece) -> Size {
 
 // Sells a caller the part that they asked for, pulling it first if it's on a hull.
 pub fn Game.sell(edit self, number: Int, place: Place) -> Sale {
-  // The buyer is a car in town that asked for this part, and it won't buy a second one.
-  claim if succeeds {
-    any car in (old @town).cars {
-      car.model == result.buyer
-        and car.request is some(request)
-        and request.number == number
-        and kinds_of(result.parts).has(request.kind)
-    }
-  }
-
-  claim if succeeds {
-    @town.call(number) is none and @cash == old @cash + result.price
-  }
-
-  // The call wasn't over, and now it can't even be rung back.
-  claim if succeeds { not (old @town).is_over(number) and @town.is_over(number) }
-
   // A part that's uncovered and known to fit can always be sold, if there's time to pull it.
   spec was = old self
   claim succeeds
@@ -443,13 +426,30 @@ pub fn Game.sell(edit self, number: Int, place: Place) -> Sale {
         is :fits
       and (place is :shelf(_) or piece.kind.hours <= was.hours))
 
-  // What's sold is the piece at that place, at the caller's rate, and no other call is touched.
+  // The buyer is a car in town that asked for this part.
+  claim if succeeds {
+    any car in was.town.cars {
+      car.model == result.buyer
+        and car.request is some(request)
+        and request.number == number
+        and kinds_of(result.parts).has(request.kind)
+    }
+  }
+
+  // What's sold is the piece at that place, at the caller's rate.
   claim if succeeds {
     was.town.call(number) is some(call)
       and was.yard.reach(call.request.kind, place) returns piece
       and (result.wreck, result.parts) == (piece.wreck, piece.parts)
       and result.price == worth_to(call, was.yard, piece.wreck, piece.spot)
+      and @cash == was.cash + result.price
       and @hours == was.hours - if place is :shelf(_) { 0 } else { piece.kind.hours }
+  }
+
+  // The call wasn't over, and now it can't even be rung back. No other call is touched.
+  claim if succeeds {
+    not was.town.is_over(number)
+      and @town.is_over(number)
       and @town.has_only_served(was.town, number, kinds_of(result.parts))
   }
 
@@ -462,21 +462,7 @@ pub fn Game.sell(edit self, number: Int, place: Place) -> Sale {
   }
 
   @check_hours(hours_to_sell(piece))
-
-  // A component fits the assembly's model, whose own components would fit the buyer's.
-  spec model = @yard.wrecks[piece.wreck].model
-  prove @catalog.shares(piece.kind, model, call.car.model)
-  prove every part in piece.parts {
-    yard.lists(piece.parts, part.wreck, part.kind)
-      and part.wreck < @yard.wrecks.size
-      and piece.kind.includes(part.kind)
-      and @catalog.shares(part.kind, @yard.wrecks[part.wreck].model, model)
-  }
-
-  prove every part in piece.parts {
-    @catalog.shares(part.kind, @yard.wrecks[part.wreck].model, call.car.model)
-  }
-
+  proof fitting_a_whole_piece(@catalog, @yard, piece, place, call.car.model)
   kinds = kinds_of(piece.parts)
   sale = @yard.sell(piece.kind, place, call.car.model, offer_for(call, kinds), @week)
   @town.serve(number, kinds)

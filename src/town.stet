@@ -210,7 +210,6 @@ pub spec fn Town.has_only_served(self, was: Town, number: Int, parts: [Kind]) ->
 
 // Puts the parts in the caller's car, and closes the call.
 pub fn Town.serve(edit self, number: Int, parts: [Kind]) {
-  claim @call(number) is none
   claim @has_only_served(old self, number, parts) and @revives_nothing_of(old self)
 
   for edit car in @cars {

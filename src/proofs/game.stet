@@ -27,3 +27,28 @@ proof fn fitting_a_spare(catalog: Catalog, was: Yard, now: Yard, part: Part, slo
 
   claim assemblies_fit(catalog, now)
 }
+
+// A component fits its assembly's model, whose own components would fit the buyer's.
+proof fn fitting_a_whole_piece(
+  catalog: Catalog,
+  stock: Yard,
+  piece: Piece,
+  place: Place,
+  buyer: ModelId,
+) {
+  spec model = stock.wrecks[piece.wreck].model
+
+  require assemblies_fit(catalog, stock), catalog.shares(piece.kind, model, buyer)
+  require stock.reach(piece.kind, place) returns reached and reached == piece
+
+  claim every part in piece.parts {
+    catalog.shares(part.kind, stock.wrecks[part.wreck].model, buyer)
+  }
+
+  prove every part in piece.parts {
+    yard.lists(piece.parts, part.wreck, part.kind)
+      and part.wreck < stock.wrecks.size
+      and piece.kind.includes(part.kind)
+      and catalog.shares(part.kind, stock.wrecks[part.wreck].model, model)
+  }
+}
