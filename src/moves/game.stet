@@ -1,5 +1,4 @@
-// The moves that a player makes during a week: when each is allowed, what it costs and what it
-// does.
+// The moves of a week: when each is allowed, what it costs and what it does.
 part of game
 
 fn Game.check_hours(self, hours: Int) {
