@@ -3,7 +3,7 @@ import ./calendar { date_of, weeks_per_year, year_of }
 import ./game { Game, manual_price, starting_cash }
 import ./leads { Holding, holdings }
 import ./parts { Kind }
-import ./wording { banner, car_name, columns, dollars, paragraph, piece_name, short_year }
+import ./wording { banner, car_name, columns, dollars, paragraph, short_year }
 import ./yard { Sale, WreckId }
 
 fn profit(game: Game, id: WreckId) -> Int {
@@ -18,7 +18,7 @@ fn ranking(game: Game) -> List<WreckId> {
 // Returns true if it's this wreck's hull, or a slot with one of its parts.
 fn has_some_of(game: Game, holding: Holding, id: WreckId) -> Bool {
   if holding.spot is :on_hull {
-    holding.wreck == id
+    holding.listed_under == id
   } else {
     game.yard.wrecks[id].spots.has(holding.spot)
   }

@@ -17,7 +17,7 @@ pub fn stack_for_bid(game: Game) -> Stack {
   claim succeeds == Stack.all.any(stack => game.yard.has_room(stack))
 
   fitting = game.town.calls().flat_map(call => leads.leads(game, call, :fits))
-  wanted = fitting.filter(lead => lead.spot is :on_hull).map(lead => lead.wreck)
+  wanted = fitting.filter(lead => lead.spot is :on_hull).map(lead => lead.listed_under)
   with_room = Stack.all.filter(stack => game.yard.has_room(stack))
   with_room.min_by(stack => {
     hulls = game.yard.hulls(stack)
@@ -54,7 +54,7 @@ pub fn place_for_sale(game: Game, number: Int) -> Place {
 
   // A component fetches the same wherever it is, so a loose one would have come first.
   spec kind = call.request.kind
-  prove every lead in fitting { game.yard.has_at(kind, lead.wreck, lead.spot) }
+  prove every lead in fitting { game.yard.has_at(kind, lead.listed_under, lead.spot) }
   prove every lead in fitting {
     if lead.spot is :shelved(_)
         and not lead.is_buried

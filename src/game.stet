@@ -11,7 +11,7 @@ import ./offers { offer_for, worth_to }
 import ./parts { Kind }
 import ./town { Call, Town, count_of, count_served, has_run_out }
 import ./yard {
-  Crushing, Part, Piece, Place, Sale, Slot, Spot, Stack, Wreck, WreckId, Yard, kinds_of, shelf_size,
+  Crushing, Part, Piece, Place, Sale, Slot, Stack, Wreck, WreckId, Yard, kinds_of, shelf_size,
 }
 
 pub const starting_cash = 1500
@@ -25,7 +25,7 @@ pub const trial_hours = 2
 pub const manual_hours = 3
 pub const manual_price = 90
 
-const usual_scrap_price = 140
+const usual_scrap_rate = 140
 
 pub type Stage = trading | lease_over | evicted | retired
 
@@ -54,7 +54,7 @@ pub type Game {
   pub readonly hours: Int = 0,
   pub readonly cash: Int = starting_cash,
   pub readonly rent_paid: Int = 0,
-  pub readonly scrap_price: Size = usual_scrap_price,  // In dollars for a tonne.
+  pub readonly scrap_rate: Size = usual_scrap_rate,  // In dollars for a tonne.
   rng: Rng,
 }
   claim 0 <= @hours <= hours_per_week
@@ -119,7 +119,9 @@ pub type Game {
   claim every pub method { @town.revives_nothing_of(old @town) }
 
   // No move digs out a buried hull and strips it too. Only closing the yard gets to the bottom.
-  claim every pub method { @stage is not :trading or @yard.spares_the_buried(old @yard) }
+  claim every pub method {
+    @stage is not :trading or @yard.strips_no_buried_hull_of(old @yard)
+  }
 
   // However the game ends, all that's left is sold as scrap.
   claim every pub method { @stage == old @stage or @yard.is_bare() }
@@ -141,11 +143,11 @@ fn Game.begin_week(edit self) {
   @hours = hours_per_week
 
   // The price wanders, but is always drawn back.
-  @scrap_price = (3 * @scrap_price + usual_scrap_price) / 4 * @rng.between(80, 120) / 100
+  @scrap_rate = (3 * @scrap_rate + usual_scrap_rate) / 4 * @rng.between(80, 120) / 100
 
   @lots.clear()
   for car in @town.live_through(@week, @catalog, edit @rng) {
-    @lots.push(Lot.appraise(car, @town, @catalog, @week, @scrap_price, edit @rng))
+    @lots.push(Lot.appraise(car, @town, @catalog, @week, @scrap_rate, edit @rng))
   }
 }
 

@@ -103,11 +103,11 @@ test "however a game ends, every kilo that's left is paid for at that week's pri
 
     while ending is :lease_over and game.week < final_week { game.end_week() }
     scrap = leads.holdings(game).sum(holding => {
-      wreck = game.yard.wrecks[holding.wreck]
+      wreck = game.yard.wrecks[holding.listed_under]
       shell = if holding.spot is :on_hull { wreck.shell_kilos } else { 0 }
       donors = if holding.spot is :on_hull { [wreck] } else { game.yard.wrecks }
       kinds = donors.flat_map(donor => donor.parts_at(holding.spot))
-      (shell + kinds.sum(kind => kind.kilos)) * game.scrap_price / 1000
+      (shell + kinds.sum(kind => kind.kilos)) * game.scrap_rate / 1000
     })
 
     score = game.cash + scrap - if ending is :evicted { 0 } else { 150 }
@@ -250,7 +250,7 @@ test "each week's guides go by that week's town and scrap price, and rivals go b
       newest = 1985 + (game.week - 1) / 4 - 7
       aging = game.town.cars.count(car => car.model == lot.wreck.model and car.year <= newest)
       good = lot.wreck.parts_at(:on_hull)
-      scrap = (lot.wreck.shell_kilos + good.sum(kind => kind.kilos)) * game.scrap_price / 1000
+      scrap = (lot.wreck.shell_kilos + good.sum(kind => kind.kilos)) * game.scrap_rate / 1000
       expect lot.guide == scrap + good.sum(kind => kind.price) * (4 + aging / 3) / 100
       expect game.bid(at + 1, 0, :a) is :lost_to(price)
         and 4 * (price - lot.guide).abs() <= lot.guide
@@ -284,7 +284,7 @@ fn town_history(seed: u32) -> Text {
   }
 
   while game.stage is :trading {
-    history.add("{game.scrap_price} {game.town.cars.size}\n")
+    history.add("{game.scrap_rate} {game.town.cars.size}\n")
     for at, lot in copy game.lots {
       :lost_to(price) = game.bid(at + 1, 0, :a) else panic("a bid of nothing loses")
       wreck = lot.wreck

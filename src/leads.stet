@@ -9,8 +9,10 @@ import ./parts { Kind }
 import ./town { Call }
 import ./yard { Place, Slot, Spot, Stack, WreckId, Yard, shelf_size }
 
-// A hull, or a slot of the shelf that has something in it, and the wreck that it's named after.
-pub data Holding { place: Place, wreck: WreckId, spot: Spot, is_buried: Bool }
+// A hull, or a slot of the shelf that has something in it. It's listed under the wreck of the hull,
+// the assembly or the loose part. A component that was bolted on may be from another wreck, which
+// `Yard.donor` finds.
+pub data Holding { place: Place, listed_under: WreckId, spot: Spot, is_buried: Bool }
 
 // Lists the shelf, and then each stack from the top down.
 pub fn holdings(game: Game) -> List<Holding> {
@@ -23,8 +25,13 @@ pub fn holdings(game: Game) -> List<Holding> {
     invariant every holding in found { holding.is_in(game.yard) }
     invariant every done in 1..slot { is_listed(game.yard, :shelf(done), found) }
 
-    wreck = game.yard.shelved_in(slot) else continue
-    found.push(Holding { place: :shelf(slot), wreck, spot: :shelved(slot), is_buried: false })
+    listed_under = game.yard.shelved_in(slot) else continue
+    found.push(Holding {
+      place: :shelf(slot),
+      listed_under,
+      spot: :shelved(slot),
+      is_buried: false,
+    })
   }
 
   for stacks_done, stack in Stack.all {
@@ -44,7 +51,7 @@ pub fn holdings(game: Game) -> List<Holding> {
 
       is_buried = at < hulls.size - 1
       place: Place = if is_buried { :level(stack, at + 1) } else { :top(stack) }
-      found.push(Holding { place, wreck, spot: :on_hull, is_buried })
+      found.push(Holding { place, listed_under: wreck, spot: :on_hull, is_buried })
     }
   }
 
@@ -52,7 +59,7 @@ pub fn holdings(game: Game) -> List<Holding> {
 }
 
 pub fn Holding.offer(self, game: Game, call: Call) -> Int {
-  offer_at(call, game.yard, @wreck, @spot)
+  offer_at(call, game.yard, @listed_under, @spot)
 }
 
 // Returns where there's a part of the kind that a caller wants, with this verdict. The best offer
@@ -60,7 +67,7 @@ pub fn Holding.offer(self, game: Game, call: Call) -> Int {
 // shelved assembly.
 pub fn leads(game: Game, call: Call, verdict: Verdict) -> List<Holding> {
   claim every lead in result {
-    lead.is_in(game.yard) and answers(game, call, verdict, lead.wreck, lead.spot)
+    lead.is_in(game.yard) and answers(game, call, verdict, lead.listed_under, lead.spot)
   }
 
   claim every place: Place {
@@ -79,12 +86,12 @@ pub fn leads(game: Game, call: Call, verdict: Verdict) -> List<Holding> {
 
   kind = call.request.kind
   var found = holdings(game).filter(holding => {
-    game.yard.donor(kind, holding.wreck, holding.spot) is some(donor)
+    game.yard.donor(kind, holding.listed_under, holding.spot) is some(donor)
       and game.notebook.verdict(kind, game.yard.wrecks[donor].model, call.car.model) == verdict
   })
 
   found.sort_by(holding => {
-    is_loose = game.yard.is_loose(kind, holding.wreck, holding.spot)
+    is_loose = game.yard.is_loose(kind, holding.listed_under, holding.spot)
     (holding.is_buried, -holding.offer(game, call), not is_loose, holding.spot is :on_hull)
   })
 
@@ -133,10 +140,10 @@ fn better_buried(game: Game, call: Call, fitting: [Holding]) -> Holding? {
   claim if result is some(buried) {
     buried.is_buried
       and buried.is_in(game.yard)
-      and answers(game, call, :fits, buried.wreck, buried.spot)
+      and answers(game, call, :fits, buried.listed_under, buried.spot)
       and fitting.first() is some(lead)
-      and worth_to(call, game.yard, buried.wreck, buried.spot)
-        > worth_to(call, game.yard, lead.wreck, lead.spot)
+      and worth_to(call, game.yard, buried.listed_under, buried.spot)
+        > worth_to(call, game.yard, lead.listed_under, lead.spot)
   }
 
   first = try fitting.first()

@@ -11,7 +11,7 @@ test "the holdings are the shelf, and then each stack from the top down" {
   var game = with_zondas_on([:b, :b, :a])
   _ = game.pull(:door, :top(:b))
   expect places_of(holdings(game)) == "S1 A B B1"
-  expect holdings(game).map(holding => (Int(holding.wreck), holding.is_buried))
+  expect holdings(game).map(holding => (Int(holding.listed_under), holding.is_buried))
     == [(1, false), (2, false), (1, false), (0, true)]
 }
 

@@ -27,7 +27,7 @@ fn worth(game: Game, wreck: Wreck, style: Style) -> Int {
   wreck.parts_at(:on_hull).sum(kind => {
     cars = demand[wreck.model] + game.notebook.matches(kind, wreck.model).sum(id => demand[id])
     in_stock = holdings(game).count(holding => {
-      other = game.yard.wrecks[holding.wreck]
+      other = game.yard.wrecks[holding.listed_under]
       other != wreck
         and other.spot(kind) == holding.spot
         and game.notebook.verdict(kind, wreck.model, other.model) is :fits
@@ -65,7 +65,7 @@ fn study(edit game: Game) {
     if not leads(game, call, :fits).is_empty() { continue }
     year = game.catalog.models[call.car.model].first_year
     lead = leads(game, call, :unknown).filter(lead => not lead.is_buried).min_by(lead => {
-      (game.catalog.models[game.yard.wrecks[lead.wreck].model].first_year - year).abs()
+      (game.catalog.models[game.yard.wrecks[lead.listed_under].model].first_year - year).abs()
     }) else continue
 
     _ = game.try_on_caller(call.request.number, lead.place) catch _ { continue }
@@ -75,7 +75,7 @@ fn study(edit game: Game) {
 
 fn shop(edit game: Game, style: Style) {
   for at, lot in copy game.lots {
-    scrap = lot.wreck.scrap_value(game.scrap_price)
+    scrap = lot.wreck.scrap_value(game.scrap_rate)
     stack = Stack.all.min_by(stack => game.yard.hulls(stack).size) else return
     amount = if style is :scrapper { scrap * 95 / 100 } else { lot.guide * 115 / 100 }
 
@@ -90,7 +90,8 @@ fn shop(edit game: Game, style: Style) {
 fn clear_space(edit game: Game, style: Style) {
   keep = if style is :scrapper { 0 } else { 8 }
   while holdings(game).size > keep or game.cash < 0 {
-    worst = holdings(game).min_by(holding => worth(game, game.yard.wrecks[holding.wreck], style))
+    worst = holdings(game)
+        .min_by(holding => worth(game, game.yard.wrecks[holding.listed_under], style))
       else return
     _ = game.crush(uncover(edit game, worst.place)) catch _ { return }
   }

@@ -9,14 +9,14 @@ import ./town
 
 // Each slot is a list, with the part that names it first. The hulls and the notebook are the
 // game's.
-type Model {
+type PlainYard {
   slots: List<List<Part>> = List.filled(11, List<Part>()),
   gone: Set<Part> = Set(),
   takings: Map<WreckId, Int> = Map(),
   scrap: Map<WreckId, Int> = Map(),
 }
 
-fn Model.parts_at(self, game: Game, place: Place) -> List<Part> {
+fn PlainYard.parts_at(self, game: Game, place: Place) -> List<Part> {
   match place {
     :shelf(slot) => @slots[slot]
     :top(stack) | :level(stack, _) => {
@@ -28,12 +28,12 @@ fn Model.parts_at(self, game: Game, place: Place) -> List<Part> {
   }
 }
 
-fn Model.piece_at(self, game: Game, kind: Kind, place: Place) -> List<Part> {
+fn PlainYard.piece_at(self, game: Game, kind: Kind, place: Place) -> List<Part> {
   @parts_at(game, place).filter(part => part.kind == kind or part.kind.assembly == kind)
 }
 
 // Takes parts off the shelf, and puts them in a slot or else out of the yard.
-fn Model.move(edit self, parts: [Part], to: Slot?) {
+fn PlainYard.move(edit self, parts: [Part], to: Slot?) {
   for edit slot in @slots { slot.retain(part => not parts.has(part)) }
   slot = to else return @gone.extend(parts)
   @slots[slot] = (@slots[slot] + parts).sorted_by(part => Int(part.kind))
@@ -49,7 +49,7 @@ fn credit(edit totals: Map<WreckId, Int>, paid: Int, parts: [Part], measure: fn(
 }
 
 // Returns the first line of the answer to `bolt`.
-fn Model.bolt(edit self, game: Game, kind: Kind, named: Place?, slot: Slot) -> Text {
+fn PlainYard.bolt(edit self, game: Game, kind: Kind, named: Place?, slot: Slot) -> Text {
   outer = kind.assembly else return "Only a part that an assembly carries can be bolted on."
   assembly = @slots[slot].first() else return "There's nothing at S{slot}."
   if assembly.kind != outer { return "There's no good {outer.name} at S{slot}." }
@@ -92,7 +92,7 @@ fn Model.bolt(edit self, game: Game, kind: Kind, named: Place?, slot: Slot) -> T
 }
 
 // Makes one random move in both the game and the model.
-fn Model.step(edit self, edit game: Game, edit rng: Rng) {
+fn PlainYard.step(edit self, edit game: Game, edit rng: Rng) {
   slot = Slot(rng.between(1, 10))
   place: Place = if rng.below(2) == 0 {
     :shelf(rng.between(1, 10))
@@ -129,9 +129,9 @@ fn Model.step(edit self, edit game: Game, edit rng: Rng) {
   }
 }
 
-fn Model.crushed(edit self, game: Game, crushing: yard.Crushing, parts: [Part]) {
+fn PlainYard.crushed(edit self, game: Game, crushing: yard.Crushing, parts: [Part]) {
   kilos = parts.sum(part => part.kind.kilos) + if crushing.is_hull { 500 } else { 0 }
-  paid = kilos * game.scrap_price / 1000
+  paid = kilos * game.scrap_rate / 1000
   if crushing.is_hull {
     @scrap.get_or_insert(crushing.wreck, 0) += paid
   } else {
@@ -141,7 +141,7 @@ fn Model.crushed(edit self, game: Game, crushing: yard.Crushing, parts: [Part]) 
   @move(parts, none)
 }
 
-fn Model.check(self, game: Game) {
+fn PlainYard.check(self, game: Game) {
   for id, wreck in game.yard.wrecks {
     expect (game.yard.takings(id), game.yard.scrap_takings(id))
       == (@takings.get(id) else 0, @scrap.get(id) else 0)
@@ -154,7 +154,7 @@ fn Model.check(self, game: Game) {
   }
 }
 
-fn Model.crush(edit self, edit game: Game, place: Place) {
+fn PlainYard.crush(edit self, edit game: Game, place: Place) {
   parts = @parts_at(game, place)
   crushing = game.crush(place) catch _ { return }
   @crushed(game, crushing, parts)
@@ -162,7 +162,7 @@ fn Model.crush(edit self, edit game: Game, place: Place) {
 
 // Makes sure that there's something to bolt and sell: two hulls of a caller's model, of which the
 // first lacks the components, and the part that they want on the shelf.
-fn Model.restock(edit self, edit game: Game, call: town.Call, edit rng: Rng) {
+fn PlainYard.restock(edit self, edit game: Game, call: town.Call, edit rng: Rng) {
   wanted = call.request.kind.assembly else call.request.kind
   for ruined in [wanted.components(), []] {
     stack = Stack.all[rng.below(4)]
@@ -173,7 +173,7 @@ fn Model.restock(edit self, edit game: Game, call: town.Call, edit rng: Rng) {
   }
 }
 
-fn Model.pull(edit self, edit game: Game, kind: Kind, place: Place) {
+fn PlainYard.pull(edit self, edit game: Game, kind: Kind, place: Place) {
   piece = @piece_at(game, kind, place)
   slot = game.pull(kind, place) catch _ { return }
   expect @slots[slot].is_empty()
@@ -181,8 +181,9 @@ fn Model.pull(edit self, edit game: Game, kind: Kind, place: Place) {
 }
 
 // Returns the game at the end of each week, and its model at the end of the last.
-fn play(seed: u32) -> (List<Game>, Model) {
-  var game = with_gift(seed, 9000), model = Model {}, rng = random.new(seed), weeks = List<Game>()
+fn play(seed: u32) -> (List<Game>, PlainYard) {
+  var game = with_gift(seed, 9000), model = PlainYard {}
+  var rng = random.new(seed), weeks = List<Game>()
   for _ in 0..12 {
     biggest = game.town.calls().max_by(call => call.request.kind.components().size)
     if biggest is some(call) { model.restock(edit game, call, edit rng) }

@@ -1,5 +1,5 @@
 // Whole leases of random ringing and selling, compared with a plain model of the phone.
-import random { Rng }
+import random
 import ./calendar { final_week }
 import ./game { Game, name_owners_apart, plant, with_gift }
 import ./parts { Kind }

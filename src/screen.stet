@@ -6,7 +6,7 @@ import ./leads { Holding, advice_for, cars_in_town, cousins_in_town, holdings }
 import ./offers { full_offer }
 import ./parts { Kind }
 import ./town { Call }
-import ./wording { banner, car_name, columns, dollars, paragraph, piece_name, short_year }
+import ./wording { banner, car_name, columns, dollars, piece_name, short_year }
 import ./yard { Stack, Wreck, kinds_of, shelf_size, stack_height }
 
 // This is what's left of the page when the other columns of a table of calls are at their widest.
@@ -25,7 +25,8 @@ pub fn status(game: Game) -> Text {
 }
 
 fn purse(game: Game) -> Text {
-  line = "{status(game)} Rent is {dollars(rent)}. The crusher pays {dollars(game.scrap_price)} a tonne.\n"
+  line =
+    "{status(game)} Rent is {dollars(rent)}. The crusher pays {dollars(game.scrap_rate)} a tonne.\n"
   if game.cash >= 0 { return line }
   line + "YOU'RE IN DEBT. Raise {dollars(-game.cash)} this week, or the landlord takes the yard.\n"
 }
@@ -119,8 +120,8 @@ fn stacks(game: Game) -> Text {
   for holding in holdings(game) {
     if holding.spot is not :on_hull { continue }
     place = if holding.is_buried { " ({holding.place})" } else { "{holding.place}" }
-    earned = dollars(game.yard.takings(holding.wreck))
-    rows.push([place] + hull_cells(game, game.yard.wrecks[holding.wreck]) + [earned])
+    earned = dollars(game.yard.takings(holding.listed_under))
+    rows.push([place] + hull_cells(game, game.yard.wrecks[holding.listed_under]) + [earned])
   }
 
   room = Stack.all.map(stack => "{stack.letter} {stack_height - game.yard.hulls(stack).size}")
@@ -133,7 +134,7 @@ fn hull_cells(game: Game, wreck: Wreck) -> List<Text> {
     car_name(game, wreck.model, wreck.year),
     diagram(wreck),
     market(game, wreck.model, wreck.parts_at(:on_hull)),
-    dollars(wreck.scrap_value(game.scrap_price)),
+    dollars(wreck.scrap_value(game.scrap_rate)),
   ]
 }
 
@@ -157,8 +158,8 @@ fn shelf(game: Game) -> Text {
   var rows: List<List<Text>> = [["SHELF", "From", "Part", "In town"]]
   for holding in holdings(game) {
     if holding.spot is :on_hull { continue }
-    wreck = game.yard.wrecks[holding.wreck]
-    parts = game.yard.parts_at(holding.wreck, holding.spot)
+    wreck = game.yard.wrecks[holding.listed_under]
+    parts = game.yard.parts_at(holding.listed_under, holding.spot)
     rows.push([
       "{holding.place}",
       car_name(game, wreck.model, wreck.year),

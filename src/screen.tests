@@ -109,7 +109,7 @@ fn description_of(game: Game, wreck: Wreck) -> Text {
     car_name(game, wreck.model, wreck.year),
     letters_of(wreck).join(" "),
     takers_of(game, wreck, wreck.parts_at(:on_hull)),
-    dollars(kilos * game.scrap_price / 1000),
+    dollars(kilos * game.scrap_rate / 1000),
   ].join(" ")
 }
 

@@ -10,7 +10,7 @@ import ./offers { full_offer }
 import ./parts { Kind }
 import ./reports
 import ./screen
-import ./wording { banner, car_name, dollars, in_prose, paragraph, piece_name }
+import ./wording { banner, car_name, dollars, paragraph, piece_name }
 import ./yard { Place, Slot, Stack, WreckId, stack_height }
 
 const help: [u8] = embed "help.txt"

@@ -43,7 +43,9 @@ fn check_stock(game: Game) {
     for kind in Kind.all {
       spot = wreck.spot(kind)
       if spot.is_in_stock() {
-        expect held.count(one => one.spot == spot and (one.wreck == id or spot is :shelved(_))) == 1
+        expect held.count(
+          one => one.spot == spot and (one.listed_under == id or spot is :shelved(_))
+        ) == 1
       }
 
       if spot is :shelved(_) {

@@ -210,7 +210,7 @@ pub type Yard {
   }
 
   // Nothing comes off a hull that has another on top of it.
-  claim every pub method { @spares_the_buried(old self) }
+  claim every pub method { @strips_no_buried_hull_of(old self) }
 
 pub fn Yard.new() -> Yard { Yard {} }
 
@@ -353,17 +353,17 @@ pub fn Yard.assembly_without(self, component: Kind, slot: Slot) -> Piece {
   assembly
 }
 
-fn scrap_price(kilos: Int, per_tonne: Size) -> Size { kilos * per_tonne / 1000 }
+fn scrap_payment(kilos: Int, per_tonne: Size) -> Size { kilos * per_tonne / 1000 }
 
 // Returns what the crusher pays for the hull, with the parts that are on it.
 pub fn Wreck.scrap_value(self, per_tonne: Size) -> Size {
-  scrap_price(@shell_kilos + @parts_at(:on_hull).sum(kind => kind.kilos), per_tonne)
+  scrap_payment(@shell_kilos + @parts_at(:on_hull).sum(kind => kind.kilos), per_tonne)
 }
 
 // Returns what it pays for a hull, or for the piece in a slot, which is weighed whole.
 pub fn Yard.scrap_value(self, id: WreckId, spot: Spot, per_tonne: Size) -> Size {
   if spot is :on_hull { return @wrecks[id].scrap_value(per_tonne) }
-  scrap_price(@parts_at(id, spot).sum(part => part.kind.kilos), per_tonne)
+  scrap_payment(@parts_at(id, spot).sum(part => part.kind.kilos), per_tonne)
 }
 
 // Returns what customers have paid for a wreck's parts.

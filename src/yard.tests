@@ -73,7 +73,7 @@ test "a buried wreck can't be sold from or crushed" {
   expect yard.crush(:level(:a, 1), 100, 1) fails :buried(:a, 1)
 }
 
-test "the crusher pays by weight, and spares what was pulled" {
+test "the crusher pays by weight, and leaves what was pulled" {
   var yard = yard_with(2)
   expect yard.crush(:top(:a), 200, 1).price == 170  // 500 kg of shell and 350 kg of parts.
   _ = yard.pull(:engine, :top(:a))

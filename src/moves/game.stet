@@ -128,7 +128,7 @@ pub fn Game.crush(edit self, place: Place) -> Crushing {
   claim succeeds == (was.hours >= work and was.yard.uncovered(place) returns _)
   claim if succeeds {
     was.yard.uncovered(place) returns (id, spot)
-      and @cash == was.cash + was.yard.scrap_value(id, spot, was.scrap_price)
+      and @cash == was.cash + was.yard.scrap_value(id, spot, was.scrap_rate)
       and @yard.has_moved(was.yard, result.parts, :scrapped)
       and (@hours, result.week) == (was.hours - work, was.week)
   }
@@ -141,7 +141,7 @@ pub fn Game.crush(edit self, place: Place) -> Crushing {
 }
 
 fn Game.sell_for_scrap(edit self, place: Place) -> Crushing {
-  crushing = @yard.crush(place, @scrap_price, @week)
+  crushing = @yard.crush(place, @scrap_rate, @week)
   @cash += crushing.price
   crushing
 }

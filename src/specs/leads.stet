@@ -6,10 +6,10 @@ spec fn Holding.is_in(self, yard: Yard) -> Bool {
   if @is_buried {
     not (yard.uncovered(@place) returns _)
       and @place is :level(stack, level)
-      and yard.hulls(stack).get(level - 1) == @wreck
+      and yard.hulls(stack).get(level - 1) == @listed_under
       and @spot is :on_hull
   } else {
-    yard.uncovered(@place) returns (id, spot) and (id, spot) == (@wreck, @spot)
+    yard.uncovered(@place) returns (id, spot) and (id, spot) == (@listed_under, @spot)
   }
 }
 
@@ -20,13 +20,13 @@ spec fn is_listed(yard: Yard, place: Place, found: [Holding]) -> Bool {
 
 spec fn is_among(id: WreckId, spot: Spot, found: [Holding]) -> Bool {
   any holding in found {
-    holding.wreck == id and holding.spot == spot and not holding.is_buried
+    holding.listed_under == id and holding.spot == spot and not holding.is_buried
   }
 }
 
 // Returns true if this hull is in the list, buried or not.
 spec fn has_hull(id: WreckId, found: [Holding]) -> Bool {
-  any holding in found { holding.wreck == id and holding.spot is :on_hull }
+  any holding in found { holding.listed_under == id and holding.spot is :on_hull }
 }
 
 spec fn has_hulls(ids: [WreckId], found: [Holding]) -> Bool {
@@ -44,12 +44,12 @@ pub spec fn answers(game: Game, call: Call, verdict: Verdict, id: WreckId, spot:
 // The lead with the lowest rank is the best.
 spec fn Holding.rank(self, game: Game, call: Call) -> (Bool, Int, Bool, Bool) {
   is_loose = @spot is :shelved(_) and not game.yard.has_assembly(call.request.kind, @spot)
-  (@is_buried, -worth_to(call, game.yard, @wreck, @spot), not is_loose, @spot is :on_hull)
+  (@is_buried, -worth_to(call, game.yard, @listed_under, @spot), not is_loose, @spot is :on_hull)
 }
 
 // Returns true if no part in the yard, buried or not, is known to fit and fetches more than this.
 spec fn Holding.fetches_most(self, game: Game, call: Call) -> Bool {
-  offer = worth_to(call, game.yard, @wreck, @spot)
+  offer = worth_to(call, game.yard, @listed_under, @spot)
   (every slot: Slot {
     if game.yard.uncovered(:shelf(slot)) returns (id, spot)
         and answers(game, call, :fits, id, spot) {

@@ -97,7 +97,7 @@ spec fn Yard.is_buried(self, id: Int) -> Bool {
   }
 }
 
-pub spec fn Yard.spares_the_buried(self, was: Yard) -> Bool {
+pub spec fn Yard.strips_no_buried_hull_of(self, was: Yard) -> Bool {
   every id, wreck in was.wrecks {
     if was.is_buried(id) {
       every kind: Kind {
