@@ -2,6 +2,9 @@
 
 // A price is in dollars, for the part by itself. The hours are the work of taking it off a hull.
 // The snag is what stops one that doesn't fit.
+//
+// The order of the rows matters. `Yard.shelved_in`, `Yard.parts_at` and the catalog need each
+// assembly to come before its components, and a seed's town is drawn in this order.
 pub table Kind | price: Int | hours: Int | kilos: Int | assembly: Kind? | snag: Str {
   engine       | 420        | 4          | 160        | none            | "the mounts are an inch out"
   alternator   | 130        | 1          | 10         | :engine         | "the pulley misses the belt"

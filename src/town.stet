@@ -1,10 +1,22 @@
 // The town's cars, which are bought new, age, break down and end as wrecks.
+//
+// The order of the random draws is what keeps a seed's town, and so a player's kept game. The
+// catalog, the town, the scrap rate and the rivals' bids all draw from one generator, so adding,
+// dropping or reordering a draw changes all that follows. So does reordering the cars, or a
+// condition that skips a draw. game.tests checks this against a hash of 21 towns.
 import random { Rng }
 import ./calendar { founding_week, year_of }
 import ./catalog { Catalog, ModelId }
 import ./parts { Kind, kind_count }
 
 // An owner's request for a part. They offer `percent` of its usual price, until `last_week` ends.
+// Its call goes through up to four stages:
+// - Open. It's its car's `request`, and can be sold to.
+// - Lapsed. Its last week ended with no sale, so for one week it's its car's `lapsed`. It can't be
+//   sold to, but it can be rung back.
+// - Rung back. It's the `request` again until that week ends, at no more than the usual price.
+// - Over. It was sold to, its car left the road, or the week after it lapsed has ended. No car has
+//   it, and its number is never used again.
 pub data Request {
   number: Int,
   kind: Kind,

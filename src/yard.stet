@@ -63,7 +63,8 @@ pub data Part { wreck: WreckId, kind: Kind }
 
 pub fn kinds_of(parts: [Part]) -> List<Kind> { parts.map(part => part.kind) }
 
-// A part that can be got at. `parts` lists it, and then any components that are on it.
+// A part that can be got at. `wreck` is the one that it came from, even if it's now bolted to
+// another's assembly. `parts` lists it, and then any components that are on it.
 pub data Piece { wreck: WreckId, kind: Kind, spot: Spot, parts: List<Part> }
 
 // One sale: a wreck's part and any components on it, which went into a car of the model `buyer`.
@@ -219,8 +220,7 @@ pub fn Yard.hulls(self, stack: Stack) -> [WreckId] { @stacks[Int(stack)] }
 
 pub fn Yard.has_room(self, stack: Stack) -> Bool { @hulls(stack).size < stack_height }
 
-// Returns the wreck that the piece in this slot is named after: that of its assembly, if it has
-// one.
+// Returns the wreck that this slot is listed under: that of its assembly, if it has one.
 pub fn Yard.shelved_in(self, slot: Slot) -> WreckId? {
   claim (result is none) == not @wrecks.any(wreck => wreck.spots.has(:shelved(slot)))
   claim if result is some(id) { id < @wrecks.size and @wrecks[id].spots.has(:shelved(slot)) }
@@ -230,6 +230,7 @@ pub fn Yard.shelved_in(self, slot: Slot) -> WreckId? {
     }
   }
 
+  // `Kind` has each assembly before its components, so a bolted one is never found first.
   for kind in Kind.all {
     if @wrecks.find_where(wreck => wreck.spot(kind) == :shelved(slot)) is some(id) { return id }
   }
@@ -237,7 +238,8 @@ pub fn Yard.shelved_in(self, slot: Slot) -> WreckId? {
   none
 }
 
-// Returns the wreck that's at a place, or that the part there came from, unless it's buried.
+// Returns the hull that's at a place, or the wreck that a slot is listed under, and fails if it's
+// buried. A bolted component may be from another wreck, which `donor` and `reach` find.
 pub fn Yard.uncovered(self, place: Place) -> (WreckId, Spot) {
   claim if succeeds { result.0 < @wrecks.size and result.1.is_in_stock() }
   claim if succeeds and result.1 is :on_hull { not @is_buried(result.0) }
