@@ -108,13 +108,23 @@ pub type Advice =
   | nothing
 
 pub fn advice_for(game: Game, call: Call) -> Advice {
-  // If a part in the yard is known to fit, the advice names one that fetches most.
-  claim if call.request.percent >= 0 and not leads(game, call, :fits).is_empty() {
+  // If a part is known to fit, then the first lead or the buried one that's named fetches most.
+  claim if leads(game, call, :fits).first() is some(lead) {
     match result {
-      :whole(fitting) => fitting.first() is some(first) and first.fetches_most(game, call)
-      :marked_down(first, buried) => (buried else first).fetches_most(game, call)
+      :whole(fitting) => fitting.first() == lead
+        and if call.request.percent >= 0 { lead.fetches_most(game, call) }
+      :marked_down(first, buried) => first == lead and (buried else lead).fetches_most(game, call)
       else => false
     }
+  }
+
+  claim if result is :marked_down(first, some(buried)) {
+    buried.is_buried
+      and buried.is_in(game.yard)
+      and answers(game, call, :fits, buried.listed_under, buried.spot)
+      and leads(game, call, :fits).first() == first
+      and worth_to(call, game.yard, buried.listed_under, buried.spot)
+        > worth_to(call, game.yard, first.listed_under, first.spot)
   }
 
   fitting = leads(game, call, :fits)
@@ -132,20 +142,6 @@ pub fn advice_for(game: Game, call: Call) -> Advice {
 
 // Returns the buried part that's known to fit and fetches most, if that's more than the first lead.
 fn better_buried(game: Game, call: Call, fitting: [Holding]) -> Holding? {
-  proved require fitting == leads(game, call, :fits)
-
-  // Either this or the first lead fetches most.
-  claim if fitting.first() is some(lead) { (result else lead).fetches_most(game, call) }
-
-  claim if result is some(buried) {
-    buried.is_buried
-      and buried.is_in(game.yard)
-      and answers(game, call, :fits, buried.listed_under, buried.spot)
-      and fitting.first() is some(lead)
-      and worth_to(call, game.yard, buried.listed_under, buried.spot)
-        > worth_to(call, game.yard, lead.listed_under, lead.spot)
-  }
-
   first = try fitting.first()
   best = try fitting.max_by(lead => lead.offer(game, call))
   if best.offer(game, call) > first.offer(game, call) { best } else { none }
