@@ -32,6 +32,7 @@
 
 ### Typing
 - A seed is from 0 to 4,294,967,295. Commands ignore case, and a part can be named by its first letters.
+- Looking something up is free, and no line is carried out once the yard has closed.
 - A sum with commas has one to three digits before the first, and exactly three after each, so `0,050` is
   $50. Any other comma makes the bid a badly written line.
 
@@ -71,8 +72,8 @@
 - Only a manual names a model's weak spot, so that of a maker's first model is never told.
 
 ### Selling
-- A part can only be sold once it's known to fit. A model's own parts always are.
 - A caller pays what they offered, or less in proportion to the usual prices if a component is missing.
+  The sale closes their call, and no other.
 - `sell` with no place takes the uncovered part that fetches most. Among equal offers, a loose part comes
   first, then one on a shelved assembly, and then a hull's, each from S1 or from A. If there's no time to
   pull that part, it's refused, and doesn't settle for a cheaper one.
@@ -124,4 +125,3 @@
 ### The end of a game
 - `quit` and the end of input pay that week's rent before the stock is scrapped, so the score can be
   below zero. A player with exactly $0 pays it, and one who's already in debt doesn't, as at eviction.
-- However a game ends, all that's left is sold as scrap.

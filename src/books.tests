@@ -30,7 +30,7 @@ test "a game in which nothing happened has a short reckoning" {
   expect page.contains("You made 0 sales") and page.contains("Your notebook holds 0 of")
 }
 
-test "the books and the reckoning tell the story of README.md's example" {
+test "the books and the reckoning tell the story of town 7's first two weeks" {
   var game = Game(7)
   for line in [
     "bid 3 250", "sell 2", "manual zonda", "next", "sell 4", "pull gearbox a", "bid 1 201",

@@ -114,3 +114,15 @@ test "in each golden game, an answer is under the line that it answers" {
     expect (name, Turn { ..turn, answer }) == (name, turn)
   }
 }
+
+const readme: [u8] = embed "../README.md"
+
+test "README.md's example is the start of a golden game" {
+  text = readme.utf8_lossy()
+  lines = text.lines()
+  start = lines.find_where(line => line.starts_with("    $ ")) else panic("it has an example")
+  size = lines[start..].find_where(line => not line.is_empty() and not line.starts_with("    "))
+    else panic("it goes on after the example")
+  example = lines[start..start + size].map(line => line.trim_prefix("    ")).join("\n")
+  expect golden_files.any(((_, file)) => file.contains(example))
+}

@@ -89,7 +89,7 @@ test "the help explains bolting, ringing back, a trial on a slot, and that quit 
   expect lines.any(line => line.starts_with("quit ") and line.contains("rent"))
 }
 
-test "README.md's first swap is found by a manual or by a trial" {
+test "town 7's first swap is found by a manual or by a trial" {
   lesson = each(
     ("manual zonda", "Corvane Zonda, a compact made '75-'83"),
     ("try 4 a", "It fits! The Corvane Zonda's nose bolts straight onto the Corvane Flurry."),
