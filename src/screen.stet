@@ -45,7 +45,7 @@ fn call_table(game: Game, calls: [Call]) -> Text {
   var rows: List<List<Text>> = [["CALL", "From", "Car", "Wants", "Offer", "Waits", "Leads"]]
   for call in calls {
     request = call.request
-    lines = lead_lines(game, call)
+    LeadLines { on_row, below } = lead_lines(game, call)
     rows.push([
       "{request.number}",
       call.car.owner.cut(' ').1 else panic("an owner has two names"),
@@ -53,33 +53,36 @@ fn call_table(game: Game, calls: [Call]) -> Text {
       request.kind.name,
       dollars(full_offer(call)),
       if request.last_week == game.week { "no" } else { "{request.last_week - game.week} wk" },
-      lines[0],
+      on_row,
     ])
 
-    if lines.get(1) is some(line) { rows.push(["", "", "", "", "", "", line]) }
+    if below is some(line) { rows.push(["", "", "", "", "", "", line]) }
   }
 
   columns(rows, "rlllr")
 }
 
-// Returns the leads for a call's row, and then any second line.
-fn lead_lines(game: Game, call: Call) -> List<Text> {
+// What's under the Leads heading for one call.
+data LeadLines { on_row: Text, below: Text? = none }
+
+fn lead_lines(game: Game, call: Call) -> LeadLines {
   match advice_for(game, call) {
-    :whole(fitting) => [listing("FITS", fitting)]
-    :marked_down(first, none) => ["FITS {priced(game, call, first)}"]
-    :marked_down(first, some(buried)) => [
-      "FITS {priced(game, call, first)}",
-      "or {priced(game, call, buried)}",
-    ]
-    :on_lots(numbers) => ["on lot {numbers.first_items(3).map(number => "{number}").join(", ")}"]
-    :crushed(week, []) => [crushed_in(week)]
-    :crushed(week, untried) => [crushed_in(week), listing("try", untried)]
-    :to_try(untried) => [listing("try", untried)]
-    :nothing => [""]
+    :whole(fitting) => LeadLines { on_row: listing("FITS", fitting) }
+    :marked_down(first, better_buried) => LeadLines {
+      on_row: "FITS {priced(game, call, first)}",
+      below: better_buried.map(buried => "or {priced(game, call, buried)}"),
+    }
+    :on_lots(numbers) => LeadLines {
+      on_row: "on lot {numbers.first_items(3).map(number => "{number}").join(", ")}",
+    }
+    :crushed(week, untried) => LeadLines {
+      on_row: "crushed in {short_year(year_of(week))}",
+      below: if untried.is_empty() { none } else { listing("try", untried) },
+    }
+    :to_try(untried) => LeadLines { on_row: listing("try", untried) }
+    :nothing => LeadLines { on_row: "" }
   }
 }
-
-fn crushed_in(week: Int) -> Text { "crushed in {short_year(year_of(week))}" }
 
 fn priced(game: Game, call: Call, lead: Holding) -> Text {
   "{place_name(lead)} for {dollars(lead.offer(game, call))}"

@@ -196,10 +196,11 @@ test "the best offer for a buried engine fits in 19 columns, whole or robbed" {
   car = game.call(2).car
   request = town.Request { number: 2, kind: :engine, percent: 180, last_week: 1 }
   for ruined in [Kind.starter, :engine] { plant(edit game, car.model, :a, [ruined]) }
-  expect lead_lines(game, Call { car, request }) == ["FITS (A1) for $990"]
+  expect lead_lines(game, Call { car, request }) == LeadLines { on_row: "FITS (A1) for $990" }
   plant(edit game, car.model, :b)
   plant(edit game, car.model, :b, [:starter])
-  expect lead_lines(game, Call { car, request }) == ["FITS B for $990", "or (B1) for $1,188"]
+  expect lead_lines(game, Call { car, request })
+    == LeadLines { on_row: "FITS B for $990", below: "or (B1) for $1,188" }
 }
 
 test "a call's offer is for a whole part, and is marked down to what a sale would pay" (seed: u32) {
@@ -226,7 +227,7 @@ test "any assembly that's been robbed is marked down" {
   robbed = kind.components()[0]
   _ = game.pull(robbed, :top(:a))
   offer = offer_from(call, Kind.all.filter(part => part != robbed))
-  expect lead_lines(game, call) == ["FITS A for {dollars(offer)}"]
+  expect lead_lines(game, call) == LeadLines { on_row: "FITS A for {dollars(offer)}" }
 }
 
 test "the page says so when nobody is calling" {
@@ -251,7 +252,8 @@ test "a call's offer isn't marked down while a whole assembly is uncovered" {
 test "of buried parts that fetch the same, the earlier stack's is named, and then the higher hull's" {
   var game = with_zondas_on([:c, :b, :b])
   for stack in [Stack.a, :a, :b, :c] { plant(edit game, game.call(2).car.model, stack, [:mirror]) }
-  expect lead_lines(game, game.call(2)) == ["FITS A for $231", "or (B2) for $317"]
+  expect lead_lines(game, game.call(2))
+    == LeadLines { on_row: "FITS A for $231", below: "or (B2) for $317" }
 }
 
 test "a wreck's market counts its own model's cars, and the others known to share a part" (
